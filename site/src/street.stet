@@ -1,0 +1,62 @@
+// What the player has built so far.
+import ./puzzle { Puzzle }
+
+pub type Street { pub readonly puzzle: Puzzle, pub readonly lots: List<Text?> }
+  claim @lots.size == @puzzle.lot_count()
+  // Every house comes from the tray, and none stands in two places.
+  claim every lot in @lots {
+    if lot is some(word) { @puzzle.tray.has(word) }
+  }
+  claim every later in 0..@lots.size {
+    every earlier in 0..later { @lots[earlier] is none or @lots[earlier] != @lots[later] }
+  }
+
+// A street starts with its first house built, to give the player something to work from.
+pub fn Street.new(puzzle: Puzzle) -> Street {
+  Street.restored(puzzle, [some(puzzle.solutions[0][0])])
+}
+
+// Builds what it can of a saved street, which may have been made from another tray.
+pub fn Street.restored(puzzle: Puzzle, saved: [Text?]) -> Street {
+  var street = Street { puzzle, lots: List.filled(puzzle.lot_count(), none) }
+  for lot, house in saved {
+    if house is some(word) { street.build(word, lot) }
+  }
+
+  street
+}
+
+pub fn Street.lot_of(self, word: Str) -> Int? { @lots.find_where(house => house == word) }
+
+// Puts a word on a lot. A house that was there goes to where the word came from, which is another
+// lot or the tray. Nothing happens unless the tray has the word and the street has the lot.
+pub fn Street.build(edit self, word: Text, lot: Int) {
+  spec is_allowed = old @puzzle.tray.has(word) and 0 <= lot < old @lots.size
+  claim identical(@puzzle, old @puzzle)
+  claim if is_allowed { @lots[lot] == word } else { identical(self, old self) }
+  claim every other in 0..@lots.size {
+    if is_allowed and other != lot {
+      @lots[other] == (old @lots)[if (old @lots)[other] == word { lot } else { other }]
+    }
+  }
+
+  if not @puzzle.tray.has(word) or not 0 <= lot < @lots.size { return }
+  if @lot_of(word) is some(from) { @lots.swap(from, lot) } else { @lots[lot] = word }
+}
+
+pub fn Street.take_down(edit self, lot: Int) {
+  require 0 <= lot < @lots.size
+
+  @lots[lot] = none
+}
+
+// Returns the first empty lot from this one on, going round to the spring if need be.
+pub fn Street.next_empty(self, from: Int) -> Int? {
+  claim if result is some(lot) { @lots[lot] is none } else { @lots.all(it => it is not none) }
+
+  for lot, house in @lots {
+    if lot >= from and house is none { return lot }
+  }
+
+  @lots.find_where(house => house is none)
+}
