@@ -1,0 +1,83 @@
+// Where the water goes. Cellar n lies under the wall between lots n and n + 1.
+import ./street { Street }
+import ./wall { Hidden, fits, hidden_word, length_of }
+
+// Water that's cut off from the spring lies still.
+pub type Water = dry | still | flowing
+
+// Each cellar has the word that runs through it, or none if it's dry.
+pub data River { joins: List<Hidden?> }
+
+pub fn River.under(street: Street) -> River {
+  claim result.joins.size == street.puzzle.demands.size
+  claim every cellar in 0..result.joins.size {
+    (result.joins[cellar] is not none) == (any hidden: Hidden { crosses(hidden, street, cellar) })
+  }
+
+  claim every cellar in 0..result.joins.size {
+    if result.joins[cellar] is some(credited) {
+      crosses(credited, street, cellar) and every other: Hidden {
+        if crosses(other, street, cellar) { other.word.size <= credited.word.size }
+      }
+    }
+  }
+
+  River { joins: List.filled_by(street.puzzle.demands.size, cellar => join(street, cellar)) }
+}
+
+fn join(street: Street, cellar: Int) -> Hidden? {
+  hidden_word(try street.lots[cellar], try street.lots[cellar + 1], street.puzzle.demands[cellar])
+}
+
+spec fn crosses(hidden: Hidden, street: Street, cellar: Int) -> Bool {
+  street.lots[cellar] is some(left)
+    and street.lots[cellar + 1] is some(right)
+    and fits(hidden, left, right, street.puzzle.demands[cellar])
+}
+
+// The number of cellars that the spring's water gets through.
+pub fn River.reach(self) -> Int {
+  claim 0 <= result <= @joins.size and every cellar in 0..result { @joins[cellar] is not none }
+  claim result == @joins.size or @joins[result] is none
+
+  @joins.find_where(hidden => hidden is none) else @joins.size
+}
+
+pub fn River.is_complete(self) -> Bool {
+  claim result == (every hidden in @joins { hidden is not none })
+
+  @reach() == @joins.size
+}
+
+// The number of letters in all the hidden words.
+pub fn River.depth(self) -> Int { @joins.sum(length_of) }
+
+pub fn River.in_cellar(self, cellar: Int) -> Water {
+  if not @is_joined(cellar) { :dry } else if cellar < @reach() { :flowing } else { :still }
+}
+
+pub fn River.in_basement(self, lot: Size) -> Water {
+  // A join floods the two basements beside it, and nothing else floods one.
+  claim (result != :dry) == (any cellar in 0..@joins.size {
+    @joins[cellar] is not none and (lot == cellar or lot == cellar + 1)
+  })
+
+  // The stream never jumps a dry cellar.
+  claim if result == :flowing {
+    every cellar in 0..lot { @joins[cellar] is not none }
+  }
+
+  if not @is_joined(lot - 1) and not @is_joined(lot) { return :dry }
+  if lot <= @reach() { :flowing } else { :still }
+}
+
+fn River.is_joined(self, cellar: Int) -> Bool {
+  0 <= cellar < @joins.size and @joins[cellar] is not none
+}
+
+// Tells whether a house's letter is part of a hidden word.
+pub fn River.lights(self, lot: Int, letter: Int, letter_count: Int) -> Bool {
+  from_left = if @joins.get(lot - 1) is some(some(hidden)) { hidden.after } else { 0 }
+  from_right = if @joins.get(lot) is some(some(hidden)) { hidden.before } else { 0 }
+  letter < from_left or letter >= letter_count - from_right
+}
