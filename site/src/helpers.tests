@@ -1,3 +1,4 @@
+import test_tabs { BrowserTab, css }
 import ./puzzle { Puzzle }
 import ./street { Street }
 
@@ -13,3 +14,18 @@ pub fn street_of(words: Str) -> Street {
 }
 
 pub fn spelled(street: Street) -> Text { street.lots.map(house => house else "-").join(" ") }
+
+pub fn build(tab: BrowserTab, words: Str) {
+  for word in words.words() { tab.click(word) }
+}
+
+// Reads the street from its lots' labels, with a dash for an empty lot.
+pub fn houses(tab: BrowserTab) -> Text {
+  var words = List<Text>()
+  for lot in 0..tab.count(css(".lot")) {
+    label = tab.attribute(css("#lot-{lot}"), "aria-label") else panic("every lot has a label")
+    words.push(label.trim_prefix("Lot {lot + 1}: ").replace("empty", "-"))
+  }
+
+  words.join(" ")
+}

@@ -1,0 +1,27 @@
+header {
+  display: flex;
+  align-items: start;
+  justify-content: space-between;
+  gap: 0.5rem;
+  padding: 0.9rem clamp(0.9rem, 3vw, 2rem) 0.2rem;
+  background: var(--night);
+}
+
+h1 { margin: 0; color: var(--water-light); font: italic 400 1rem var(--font-heading); letter-spacing: 0.02em; }
+h2 { margin: 0; color: var(--paper); font: 700 clamp(1.35rem, 3vw, 1.8rem) / 1.15 var(--font-heading); }
+h2 small { margin-left: 0.4rem; color: #b4b6d4; font: 400 0.85rem var(--font-sans); letter-spacing: 0; }
+
+.workbench {
+  display: grid;
+  justify-items: center;
+  gap: 0.9rem;
+  max-width: 62rem;
+  margin-inline: auto;
+  padding: 0.3rem 0.9rem 0.8rem;
+}
+
+.tools { display: flex; flex-wrap: wrap; align-items: center; justify-content: center; gap: 0.3rem 0.6rem; }
+
+@media (max-width: 40rem) {
+  h2 small { display: block; margin: 0.15rem 0 0; }
+}

@@ -1,0 +1,39 @@
+// The game in progress, and the moves that change it.
+import ./levels
+import ./river { River }
+import ./street { Street }
+
+pub var number: levels.Number = 1
+pub var street = Street(levels.numbered(1).puzzle())
+
+// The next word goes on the first empty lot from here on.
+var cursor = 0
+
+pub live level = levels.numbered(@number)
+pub live river = River.under(@street)
+pub live open_lot = @street.next_empty(@cursor)
+
+// Builds a word of the tray on the open lot, or takes it back if it's built already.
+pub fn choose_word(word: Str) {
+  if @street.lot_of(word) is some(lot) {
+    choose_lot(lot)
+  } else if @open_lot is some(lot) {
+    build(word, lot)
+  }
+}
+
+// Clears a lot, and makes it the one that's built on next.
+pub fn choose_lot(lot: Int) {
+  @street.take_down(lot)
+  @cursor = lot
+}
+
+pub fn build(word: Str, lot: Int) {
+  @street.build(word, lot)
+  @cursor = lot
+}
+
+pub fn start_over() {
+  @street = Street(@street.puzzle)
+  @cursor = 0
+}

@@ -1,0 +1,44 @@
+// The street in cross-section, with a button laid over each lot.
+import ../game
+import ./house { EmptyLot, House }
+import ./plan { Plan, height, sky_height }
+
+live plan = Plan.of(game.street)
+
+pub view Scene() {
+  <div class="scene">
+    <div class="sky">
+      <div class="stage" style.--width={@plan.width} style.--height={height}>
+        <svg viewBox="0 {-sky_height} {@plan.width} {height}" aria-hidden="true">
+          <Houses/>
+        </svg>
+        for lot, house in game.street.lots key lot { <LotButton lot={lot} house={house}/> }
+      </div>
+    </div>
+  </div>
+}
+
+view Houses() {
+  for lot, house in game.street.lots key lot {
+    <g transform="translate({@plan.edges[lot]} 0)">
+      if house is some(word) {
+        lit = List.filled_by(word.size, letter => game.river.lights(lot, letter, word.size))
+        <House key={word} word={word} lit={lit}/>
+      } else {
+        <EmptyLot width={@plan.lot_width(lot)} is_open={game.open_lot == lot}/>
+      }
+    </g>
+  }
+}
+
+view LotButton(lot: Int, house: Text?) {
+  <button
+    id="lot-{lot}"
+    class="lot plain"
+    style.--left={@plan.edges[lot]}
+    style.--span={@plan.lot_width(lot)}
+    aria-label="Lot {lot + 1}: {house?.upper_ascii() else "empty"}"
+    aria-current={game.open_lot == lot}
+    on.click={game.choose_lot(lot)}
+  ></button>
+}

@@ -1,0 +1,16 @@
+import ./game
+
+// A word keeps its place in the tray when it's built, so that the others don't jump about.
+pub view Tray() {
+  <div class="tray" role="group" aria-label="Tray of words">
+    for word in game.street.puzzle.tray {
+      <button
+        class="tile plain"
+        aria-pressed={game.street.lot_of(word) is not none}
+        on.click={if event.click_count < 2 { game.choose_word(word) }}
+      >
+        {word.upper_ascii()}
+      </button>
+    }
+  </div>
+}
