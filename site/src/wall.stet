@@ -12,6 +12,14 @@ pub fn Demand.accepts(self, word: Str) -> Bool {
   }
 }
 
+pub fn Demand.label(self) -> Text {
+  match self {
+    :anything => "any word"
+    :length(letters) => "{letters} letters"
+    :watery => "watery"
+  }
+}
+
 // A word made of the last `before` letters of one house and the first `after` of the next.
 pub data Hidden { word: Text, before: Size, after: Size }
 

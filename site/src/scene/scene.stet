@@ -2,6 +2,7 @@
 import ../game
 import ./house { EmptyLot, House }
 import ./plan { Plan, height, sky_height }
+import ./underground { Underground }
 
 live plan = Plan.of(game.street)
 
@@ -11,6 +12,7 @@ pub view Scene() {
       <div class="stage" style.--width={@plan.width} style.--height={height}>
         <svg viewBox="0 {-sky_height} {@plan.width} {height}" aria-hidden="true">
           <Houses/>
+          <Underground plan={@plan} river={game.river} demands={game.street.puzzle.demands}/>
         </svg>
         for lot, house in game.street.lots key lot { <LotButton lot={lot} house={house}/> }
       </div>

@@ -1,0 +1,43 @@
+import test_tabs { BrowserTab, css, open_tab }
+import ../helpers { build }
+
+with test_tabs
+
+// Counts the rooms that are dry, still and flowing.
+fn waters(tab: BrowserTab, room: Str) -> List<Int> {
+  ["dry", "still", "flowing"].map(water => tab.count(css(".{room}.{water}")))
+}
+
+test "a join floods two basements, which flow once the spring reaches them" {
+  tab = open_tab("/")
+  expect tab.texts(css(".demand")) == ["watery", "any word", "any word"]
+  expect waters(tab, "basement") == [4, 0, 0]
+
+  build(tab, "WOLF ITEM PONY")
+  tab.click("Lot 2: WOLF")
+  expect tab.texts(css(".still .hidden-word")) == ["TEMPO"]
+  expect waters(tab, "basement") == [2, 2, 0] and waters(tab, "cellar") == [2, 1, 0]
+
+  build(tab, "INK")
+  expect tab.texts(css(".flowing .hidden-word")) == ["RAIN", "KITE", "TEMPO"]
+  expect waters(tab, "basement") == [0, 0, 4]
+
+  tab.click("Lot 3: ITEM")
+  expect waters(tab, "basement") == [2, 0, 2] and waters(tab, "cellar") == [2, 0, 1]
+}
+
+test "a hidden word is underlined, and its cellar is under the shared wall" {
+  tab = open_tab("/")
+  build(tab, "INK ITEM")
+  tab.click("Lot 1: EXTRA")
+  line = tab.bounding_box(css(".underline"))
+  letters = tab.texts(css(".letter"))
+  var underlined = ""
+  for at, box in tab.bounding_boxes(css(".letter")) {
+    if line.x < box.x + box.width / 2.0 < line.x + line.width { underlined.add(letters[at]) }
+  }
+
+  expect underlined == "KITE"
+  word = tab.bounding_box(css(".hidden-word"))
+  expect (word.x + word.width / 2.0 - tab.bounding_box("Lot 3: ITEM").x).abs() < 2.0
+}
