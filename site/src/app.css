@@ -1,3 +1,5 @@
+main { background: var(--soil); color: var(--paper); }
+
 header {
   display: flex;
   align-items: start;

@@ -13,7 +13,7 @@
 .paint-6 { --paint: #86609a; }
 
 .facade, .roof { fill: var(--paint); }
-.roof.pitched, .roof.mansard { fill: #2f2c45; }
+.roof.pitched, .roof.mansard { fill: #4d4766; }
 .chimney { fill: #6a3c39; }
 .shade { fill: rgb(20 14 34 / 0.32); }
 .trim { stroke: var(--paper); stroke-width: 3; opacity: 0.65; }

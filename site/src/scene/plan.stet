@@ -5,7 +5,7 @@ pub const sky_height = 225
 pub const height = 410
 pub const letter_width = 28
 pub const wall_width = 7
-pub const spring_width = 130
+const spring_width = 130
 
 const harbor_width = 190
 const empty_lot_width = 126

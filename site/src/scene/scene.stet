@@ -1,6 +1,7 @@
 // The street in cross-section, with a button laid over each lot.
 import ../game
 import ./house { EmptyLot, House }
+import ./landscape { Harbor, Landscape, Spring }
 import ./plan { Plan, height, sky_height }
 import ./underground { Underground }
 
@@ -11,8 +12,13 @@ pub view Scene() {
     <div class="sky">
       <div class="stage" style.--width={@plan.width} style.--height={height}>
         <svg viewBox="0 {-sky_height} {@plan.width} {height}" aria-hidden="true">
+          <Landscape/>
           <Houses/>
           <Underground plan={@plan} river={game.river} demands={game.street.puzzle.demands}/>
+          <Spring is_flowing={game.river.reach() > 0}/>
+          <g transform="translate({@plan.edges[game.street.lots.size]} 0)">
+            <Harbor is_flowing={game.river.is_complete()}/>
+          </g>
         </svg>
         for lot, house in game.street.lots key lot { <LotButton lot={lot} house={house}/> }
       </div>

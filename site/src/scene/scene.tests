@@ -41,3 +41,14 @@ test "a hidden word is underlined, and its cellar is under the shared wall" {
   word = tab.bounding_box(css(".hidden-word"))
   expect (word.x + word.width / 2.0 - tab.bounding_box("Lot 3: ITEM").x).abs() < 2.0
 }
+
+test "the spring opens with the first cellar, and the harbor fills only with the last" {
+  tab = open_tab("/")
+  expect tab.count(css(".spring.flowing")) == 0
+  build(tab, "INK ITEM")
+  expect tab.count(css(".spring.flowing")) == 1 and tab.count(css(".harbor.flowing")) == 0
+  build(tab, "PONY")
+  expect tab.count(css(".harbor.flowing")) == 1
+  tab.click("Lot 1: EXTRA")
+  expect tab.count(css(".flowing")) == 0
+}

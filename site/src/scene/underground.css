@@ -13,7 +13,7 @@
 .pipe { transition: stroke 0.4s calc(var(--order) * 40ms); }
 .flowing .water { animation: roll 0.9s linear infinite; }
 
-.level { transform: translateY(19px); transition: transform 1s ease-out; }
+.level { transform: translateY(23px); transition: transform 1s ease-out; }
 .cellar .level { transform: translateY(-4px); }
 .dry .level { transform: translateY(63px); }
 
@@ -31,7 +31,6 @@
 
 text { text-anchor: middle; }
 .hidden-word { fill: #fff; font: 700 21px var(--font-heading); stroke: #0b4a68; stroke-width: 3; stroke-linejoin: round; paint-order: stroke; animation: surface 0.9s ease-out; }
-.hidden-word.long { font-size: 17px; }
 .unknown { fill: #8a756c; font: 700 22px var(--font-heading); }
 .blanks { stroke: var(--lamp); stroke-width: 3; }
 .drop { fill: none; stroke: var(--water-light); stroke-width: 2; }

@@ -4,7 +4,7 @@ import ../wall { Demand, Hidden }
 import ./plan { Plan, letter_width, wall_width }
 
 const basement_height = 60
-const cellar_width = 94
+const cellar_width = 90
 const cellar_height = 50
 
 // The pipes of a cellar are this far to each side of its wall.
@@ -78,7 +78,12 @@ view Cellar(demand: Demand, hidden: Hidden?, water: Water) {
     <path class="pipe" d={pipes}/>
     <path class="current" d={pipes}/>
     if hidden is some(found) {
-      <text key={found.word} class="hidden-word" class.long={found.word.size > 5} y="128">
+      <text
+        key={found.word}
+        class="hidden-word"
+        style.font-size="{min(20, 100 / found.word.size)}px"
+        y="128"
+      >
         {found.word.upper_ascii()}
       </text>
     } else {
