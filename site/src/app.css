@@ -22,8 +22,12 @@ h2 small { margin-left: 0.4rem; color: #b4b6d4; font: 400 0.85rem var(--font-san
   padding: 0.3rem 0.9rem 0.8rem;
 }
 
+/* It has room for its longest message, so that the tray stays put. */
+.message { display: grid; align-items: center; min-height: 2lh; margin: 0; font: 1.125rem / 1.3 var(--font-heading); text-align: center; text-wrap: balance; }
+
 .tools { display: flex; flex-wrap: wrap; align-items: center; justify-content: center; gap: 0.3rem 0.6rem; }
 
 @media (max-width: 40rem) {
+  .message { min-height: 4lh; font-size: 1rem; }
   h2 small { display: block; margin: 0.15rem 0 0; }
 }

@@ -13,6 +13,7 @@ view Page() {
     </header>
     <Scene key={game.number}/>
     <div class="workbench">
+      <p class="message" role="status">{game.message}</p>
       <Tray/>
       <div class="tools">
         <button class="ghost" on.click={game.start_over()}>

@@ -1,5 +1,5 @@
 import test_tabs { css, open_tab }
-import ./helpers { build, houses }
+import ./helpers { build, houses, message }
 
 with test_tabs
 
@@ -36,4 +36,28 @@ test "a double click builds a word, and doesn't take it straight back" {
   tab = open_tab("/")
   tab.double_click("INK")
   expect houses(tab) == "EXTRA INK - -"
+}
+
+test "the game says why a cellar is wet or dry" {
+  tab = open_tab("/")
+  build(tab, "WOLF")
+  expect message(tab) == "RAW hides in EXTRA WOLF, but that cellar wants a watery word."
+  build(tab, "PONY")
+  expect message(tab) == "The river finds no word across WOLF PONY."
+  build(tab, "PONY ITEM WOLF")
+  expect message(tab) == "Choose a word for lot 2."
+  build(tab, "INK")
+  expect message(tab) == "RAIN runs through EXTRA INK. KITE runs through INK ITEM."
+  expect tab.texts(css(".stage .sr-only")) == [
+    "The cellar between lots 1 and 2 wants a watery word. RAIN runs through EXTRA INK.",
+    "The cellar between lots 2 and 3 wants any word. KITE runs through INK ITEM.",
+    "The cellar between lots 3 and 4 wants any word. It’s dry.",
+  ]
+}
+
+test "a full street takes no more words" {
+  tab = open_tab("/")
+  build(tab, "WOLF PONY INK ITEM")
+  expect houses(tab) == "EXTRA WOLF PONY INK"
+  expect message(tab) == "Every lot is taken. Choose a house to take it down."
 }

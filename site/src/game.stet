@@ -1,10 +1,12 @@
 // The game in progress, and the moves that change it.
 import ./levels
+import ./narration
 import ./river { River }
 import ./street { Street }
 
 pub var number: levels.Number = 1
 pub var street = Street(levels.numbered(1).puzzle())
+pub var message: Text = narration.opening
 
 // The next word goes on the first empty lot from here on.
 var cursor = 0
@@ -19,21 +21,26 @@ pub fn choose_word(word: Str) {
     choose_lot(lot)
   } else if @open_lot is some(lot) {
     build(word, lot)
+  } else {
+    @message = narration.crowded
   }
 }
 
 // Clears a lot, and makes it the one that's built on next.
 pub fn choose_lot(lot: Int) {
   @street.take_down(lot)
+  @message = narration.cleared(lot)
   @cursor = lot
 }
 
 pub fn build(word: Str, lot: Int) {
   @street.build(word, lot)
+  @message = narration.built(@street, lot)
   @cursor = lot
 }
 
 pub fn start_over() {
   @street = Street(@street.puzzle)
+  @message = narration.opening
   @cursor = 0
 }

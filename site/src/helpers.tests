@@ -29,3 +29,5 @@ pub fn houses(tab: BrowserTab) -> Text {
 
   words.join(" ")
 }
+
+pub fn message(tab: BrowserTab) -> Text { tab.texts(css(".message")).join("") }

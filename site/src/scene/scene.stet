@@ -1,5 +1,6 @@
 // The street in cross-section, with a button laid over each lot.
 import ../game
+import ../narration
 import ./house { EmptyLot, House }
 import ./landscape { Harbor, Landscape, Spring }
 import ./plan { Plan, height, sky_height }
@@ -20,7 +21,12 @@ pub view Scene() {
             <Harbor is_flowing={game.river.is_complete()}/>
           </g>
         </svg>
-        for lot, house in game.street.lots key lot { <LotButton lot={lot} house={house}/> }
+        for lot, house in game.street.lots key lot {
+          if lot > 0 {
+            <p class="sr-only">{narration.cellar(game.street, lot - 1)}</p>
+          }
+          <LotButton lot={lot} house={house}/>
+        }
       </div>
     </div>
   </div>

@@ -23,7 +23,7 @@ aspen aspic asps assay assent assert assess asset assign assist assume assure as
 astir astral astray asylum ate atilt atlas atlases atoll atom atoms atone atones atop attach attack
 attain attend attest attic attics attire attires audit auger auk auks aunt aunts aura aural auras
 aurora author auto autos autumn avail avast avenge avenue avenues aver avers avert avian avid avoid
-avow avows await awake award aware awash away awe awed awes awful awing awl awls awoke awol awry axe
+avow avows await awake award aware awash away awe awed awes awful awing awl awls awoke awry axe
 axed axes axial axing axiom axis axle axles aye ayes azure
 
 baa babble babe babes baby back backs bacon bacons bad bade badge badged badger badges badly bag
