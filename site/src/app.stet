@@ -16,6 +16,14 @@ view Page() {
       <p class="message" role="status">{game.message}</p>
       <Tray/>
       <div class="tools">
+        <button
+          class="ghost"
+          disabled={game.river.is_complete()}
+          on.click={if event.click_count < 2 { game.ask_for_help() }}
+        >
+          <Icon name={icons.wand_sparkles}/>
+          if game.hint is none { "Dowse for a hint" } else { "Build it for me" }
+        </button>
         <button class="ghost" on.click={game.start_over()}>
           <Icon name={icons.rotate_ccw}/>"Start over"
         </button>

@@ -61,3 +61,21 @@ test "a full street takes no more words" {
   expect houses(tab) == "EXTRA WOLF PONY INK"
   expect message(tab) == "Every lot is taken. Choose a house to take it down."
 }
+
+test "a hint clears the lot and gives the hidden word, and then builds the house" {
+  tab = open_tab("/")
+  build(tab, "INK WOLF")
+  tab.click("Dowse for a hint")
+  expect message(tab) == "The dowsing rod dips. The right word on lot 3 would help to hide KITE."
+  expect tab.texts(css(".hidden-word, .whisper, .unknown")) == ["RAIN", "KITE", "?"]
+  expect houses(tab) == "EXTRA INK - -"
+  tab.click("Build it for me")
+  expect houses(tab) == "EXTRA INK ITEM -" and tab.count(css(".whisper")) == 0
+}
+
+test "a hint is dropped when the street changes" {
+  tab = open_tab("/")
+  tab.click("Dowse for a hint")
+  tab.click("Lot 1: EXTRA")
+  expect tab.is_visible("Dowse for a hint") and tab.count(css(".whisper")) == 0
+}

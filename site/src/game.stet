@@ -1,4 +1,5 @@
 // The game in progress, and the moves that change it.
+import ./dowsing { Hint, dowse }
 import ./levels
 import ./narration
 import ./river { River }
@@ -7,6 +8,7 @@ import ./street { Street }
 pub var number: levels.Number = 1
 pub var street = Street(levels.numbered(1).puzzle())
 pub var message: Text = narration.opening
+pub var hint: Hint? = none
 
 // The next word goes on the first empty lot from here on.
 var cursor = 0
@@ -29,18 +31,32 @@ pub fn choose_word(word: Str) {
 // Clears a lot, and makes it the one that's built on next.
 pub fn choose_lot(lot: Int) {
   @street.take_down(lot)
-  @message = narration.cleared(lot)
-  @cursor = lot
+  finish_move(lot, narration.cleared(lot))
 }
 
 pub fn build(word: Str, lot: Int) {
   @street.build(word, lot)
-  @message = narration.built(@street, lot)
-  @cursor = lot
+  finish_move(lot, narration.built(@street, lot))
 }
 
 pub fn start_over() {
   @street = Street(@street.puzzle)
-  @message = narration.opening
-  @cursor = 0
+  finish_move(0, narration.opening)
+}
+
+// The first call clears a lot and gives away its hidden word, and a second builds the house.
+pub fn ask_for_help() {
+  if @hint is some(given) {
+    build(given.house, given.lot)
+  } else if dowse(@street) is some(found) {
+    @street.take_down(found.lot)
+    finish_move(found.lot, narration.dowsed(found))
+    @hint = found
+  }
+}
+
+fn finish_move(lot: Int, news: Str) {
+  @cursor = lot
+  @message = news
+  @hint = none
 }

@@ -1,4 +1,5 @@
 // What the game says about each move. It's also how someone who can't see the picture follows it.
+import ./dowsing { Hint }
 import ./street { Street }
 import ./wall { Demand, hidden_word }
 
@@ -14,6 +15,11 @@ pub fn built(street: Street, lot: Int) -> Text {
 }
 
 pub fn cleared(lot: Int) -> Text { "Choose a word for lot {lot + 1}." }
+
+pub fn dowsed(hint: Hint) -> Text {
+  "The dowsing rod dips. The right word on lot {hint.lot + 1} would help to hide "
+    + "{hint.hidden.upper_ascii()}."
+}
 
 fn shared_wall(street: Street, cellar: Int) -> Text? {
   demand = try street.puzzle.demands.get(cellar)

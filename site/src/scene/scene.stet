@@ -15,7 +15,12 @@ pub view Scene() {
         <svg viewBox="0 {-sky_height} {@plan.width} {height}" aria-hidden="true">
           <Landscape/>
           <Houses/>
-          <Underground plan={@plan} river={game.river} demands={game.street.puzzle.demands}/>
+          <Underground
+            plan={@plan}
+            river={game.river}
+            demands={game.street.puzzle.demands}
+            hint={game.hint}
+          />
           <Spring is_flowing={game.river.reach() > 0}/>
           <g transform="translate({@plan.edges[game.street.lots.size]} 0)">
             <Harbor is_flowing={game.river.is_complete()}/>

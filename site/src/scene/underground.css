@@ -31,6 +31,7 @@
 
 text { text-anchor: middle; }
 .hidden-word { fill: #fff; font: 700 21px var(--font-heading); stroke: #0b4a68; stroke-width: 3; stroke-linejoin: round; paint-order: stroke; animation: surface 0.9s ease-out; }
+.whisper { fill: var(--lamp); font: italic 20px var(--font-heading); animation: surface 0.9s ease-out; }
 .unknown { fill: #8a756c; font: 700 22px var(--font-heading); }
 .blanks { stroke: var(--lamp); stroke-width: 3; }
 .drop { fill: none; stroke: var(--water-light); stroke-width: 2; }

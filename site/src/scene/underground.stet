@@ -1,4 +1,5 @@
 // The basements, the cellars under their shared walls, and the water in both.
+import ../dowsing { Hint }
 import ../river { River, Water }
 import ../wall { Demand, Hidden }
 import ./plan { Plan, letter_width, wall_width }
@@ -10,7 +11,7 @@ const cellar_height = 50
 // The pipes of a cellar are this far to each side of its wall.
 const pipe_offset = 27
 
-pub view Underground(plan: Plan, river: River, demands: [Demand]) {
+pub view Underground(plan: Plan, river: River, demands: [Demand], hint: Hint?) {
   <pattern id="bricks" width="20" height="16" patternUnits="userSpaceOnUse">
     <path class="mortar" d="M0 0h20v16H0Z"/>
     <path class="brick" d="M1 1h18v6H1ZM0 9h9v6H0ZM11 9h9v6h-9Z"/>
@@ -22,7 +23,12 @@ pub view Underground(plan: Plan, river: River, demands: [Demand]) {
   }
   for cellar, demand in demands key cellar {
     <g transform="translate({plan.edges[cellar + 1]} 0)" style.--order={2 * cellar + 1}>
-      <Cellar demand={demand} hidden={river.joins[cellar]} water={river.in_cellar(cellar)}/>
+      <Cellar
+        demand={demand}
+        hidden={river.joins[cellar]}
+        water={river.in_cellar(cellar)}
+        whisper={if hint?.cellar == cellar { hint?.hidden } else { none }}
+      />
       if river.joins[cellar] is some(hidden) { <Underline hidden={hidden} cellar={cellar}/> }
     </g>
   }
@@ -65,7 +71,7 @@ view Waves(width: Int) {
   <path class="water" d="M-28 0{"q7 -4 14 0t14 0".repeat(count)}V70H-28Z"/>
 }
 
-view Cellar(demand: Demand, hidden: Hidden?, water: Water) {
+view Cellar(demand: Demand, hidden: Hidden?, water: Water, whisper: Text?) {
   pipes = "M{-pipe_offset} 75 V97 M{pipe_offset} 97 V75"
   left = -cellar_width / 2
 
@@ -78,19 +84,18 @@ view Cellar(demand: Demand, hidden: Hidden?, water: Water) {
     <path class="pipe" d={pipes}/>
     <path class="current" d={pipes}/>
     if hidden is some(found) {
-      <text
-        key={found.word}
-        class="hidden-word"
-        style.font-size="{min(20, 100 / found.word.size)}px"
-        y="128"
-      >
-        {found.word.upper_ascii()}
-      </text>
+      <CellarWord key={found.word} class="hidden-word" word={found.word}/>
+    } else if whisper is some(word) {
+      <CellarWord class="whisper" word={word}/>
     } else {
       <Riddle demand={demand}/>
     }
     <text class="demand" class.strict={demand != :anything} y="171">{demand.label()}</text>
   </g>
+}
+
+view CellarWord(word: Str, ...text) {
+  <text y="128" style.font-size="{min(20, 100 / word.size)}px" ...>{word.upper_ascii()}</text>
 }
 
 // A dry cellar shows the shape of the word that it's waiting for.
