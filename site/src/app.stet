@@ -8,7 +8,7 @@ view Page() {
     <header>
       <hgroup>
         <h1>"The River Under the Street"</h1>
-        <h2>{game.level.river} <small>" Street {game.number} · {game.level.city}"</small></h2>
+        <h2>{game.place.river} <small>" Street {game.number} · {game.place.city}"</small></h2>
       </hgroup>
     </header>
     <Scene key={game.number}/>

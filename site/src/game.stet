@@ -6,14 +6,14 @@ import ./river { River }
 import ./street { Street }
 
 pub var number: levels.Number = 1
-pub var street = Street(levels.numbered(1).puzzle())
+pub var street = Street(levels.puzzle_for(1))
 pub var message: Text = narration.opening
 pub var hint: Hint? = none
 
 // The next word goes on the first empty lot from here on.
 var cursor = 0
 
-pub live level = levels.numbered(@number)
+pub live place = levels.place(@number)
 pub live river = River.under(@street)
 pub live open_lot = @street.next_empty(@cursor)
 

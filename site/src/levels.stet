@@ -1,103 +1,36 @@
-// The streets of the game, in the order that they're played.
+// The streets of the game: first the charted ones, and then those that are made up from a seed.
+import ./charts
+import ./lexicon
 import ./puzzle { Puzzle }
-import ./wall { Demand }
+import ./survey
 
-pub type Number = Int where 1 <= it <= 12
+pub const count = 100
 
-pub data Level { river: Text, city: Text, story: Text, words: Text, demands: List<Demand> }
+const owners =
+  lexicon.word_list("Miller Tanner Abbot Widow Cooper Heron Dyer Pilgrim Mason Otter Tinker")
 
-pub fn numbered(number: Number) -> Level { charted[number - 1] }
+const waters = lexicon.word_list("Brook Beck Run Ditch Burn Rill Race Creek")
 
-// The tray is sorted, so that its order gives nothing away.
-pub fn Level.puzzle(self) -> Puzzle {
-  tray = @words.words().list().map(word => Text(word)).sorted()
-  Puzzle.of(tray, @demands) else panic("every level has a complete street")
+pub type Number = Int where 1 <= it <= count
+
+pub data Place { river: Text, city: Text, story: Text }
+
+pub fn place(number: Number) -> Place {
+  if charts.all.get(number - 1) is some(chart) {
+    return Place { river: chart.river, city: chart.city, story: chart.story }
+  }
+
+  Place {
+    river: "{owners[number % owners.size]}’s {waters[number % waters.size]}",
+    city: "Uncharted",
+    story: "It was on no map until you found it.",
+  }
 }
 
-// Each of these is named for a real buried river. Its words begin with its deepest street.
-pub const charted: List<Level> = [
-  Level {
-    river: "The Walbrook",
-    city: "London",
-    story: "It ran through the middle of Roman London, and its mud kept the Romans’ letters.",
-    words: "extra ink item pony wolf",
-    demands: [:watery, :anything, :anything],
-  },
-  Level {
-    river: "The Fleet",
-    city: "London",
-    story: "London’s largest lost river still meets the Thames under Blackfriars Bridge.",
-    words: "model taco veto talent yarn poem",
-    demands: [:anything, :length(4), :anything],
-  },
-  Level {
-    river: "The Tyburn",
-    city: "London",
-    story: "Marylebone Lane winds through a grid of straight streets by following its bank.",
-    words: "paste amber thumb rookie sister index",
-    demands: [:length(5), :anything, :watery],
-  },
-  Level {
-    river: "The Effra",
-    city: "London",
-    story: "It flows under Brixton, in the sewers that the Victorians built for it.",
-    words: "oval venom adult raven genie usher hero",
-    demands: [:length(5), :anything, :anything, :length(6)],
-  },
-  Level {
-    river: "The Poddle",
-    city: "Dublin",
-    story: "Its dark pool, the dubh linn, gave Dublin its name.",
-    words: "tundra insect organ chord rope sofa omen easel",
-    demands: [:watery, :anything, :length(6), :watery],
-  },
-  Level {
-    river: "The Bièvre",
-    city: "Paris",
-    story: "Tanners and dyers lined its banks until Paris covered the last of it in 1912.",
-    words: "safari verse altar madam puma tower coupon villa",
-    demands: [:watery, :length(4), :anything, :watery],
-  },
-  Level {
-    river: "The Senne",
-    city: "Brussels",
-    story: "Brussels had vaulted it over by 1871, and laid its grand boulevards on top.",
-    words: "potato llama north robin goat lash thread disco chest",
-    demands: [:anything, :length(5), :length(5), :anything, :length(5)],
-  },
-  Level {
-    river: "Minetta Brook",
-    city: "New York",
-    story: "Minetta Street, in Greenwich Village, still bends where the brook did.",
-    words: "flute arena valley editor cabin comet niece lock atlas",
-    demands: [:anything, :watery, :length(4), :watery, :anything],
-  },
-  Level {
-    river: "Garrison Creek",
-    city: "Toronto",
-    story: "One of its bridges is buried whole under Trinity Bellwoods Park.",
-    words: "igloo zero depot atom envoy stereo willow crow vine samba",
-    demands: [:length(4), :anything, :length(6), :length(4), :watery],
-  },
-  Level {
-    river: "The Tank Stream",
-    city: "Sydney",
-    story: "It’s named for the water tanks that were cut in the sandstone beside it.",
-    words: "tutor rental gala kettle aster needle lane grape alley empire",
-    demands: [:length(7), :watery, :length(4), :anything, :length(5)],
-  },
-  Level {
-    river: "The Neglinnaya",
-    city: "Moscow",
-    story: "It once guarded the Kremlin’s wall, and now runs under the Alexander Garden.",
-    words: "toucan almond amulet halo chef order idea castle cameo coffee zebra",
-    demands: [:watery, :length(3), :anything, :watery, :length(4), :anything],
-  },
-  Level {
-    river: "Cheonggyecheon",
-    city: "Seoul",
-    story: "This one came back. Seoul tore down the highway over it, and reopened it in 2005.",
-    words: "salami stamp umpire effort route altar after lava porch pecan tuba yeti",
-    demands: [:watery, :watery, :watery, :watery, :watery, :watery],
-  },
-]
+// A tray is sorted, so that its order gives nothing away.
+pub fn puzzle_for(number: Number) -> Puzzle {
+  chart =
+    charts.all.get(number - 1) else return survey.new_puzzle(number, 5 + number % 3, 3 + number % 2)
+  tray = lexicon.word_list(chart.words).sorted()
+  Puzzle.of(tray, chart.demands) else panic("every chart has a complete street")
+}

@@ -3,14 +3,10 @@
 const known_text: Str = embed "words/known.txt"
 const watery_text: Str = embed "words/watery.txt"
 
-pub const known_words = word_set(known_text)
-pub const watery_words = word_set(watery_text)
+pub const known_words = Set.of(word_list(known_text))
+pub const watery_words = Set.of(word_list(watery_text))
 
-fn word_set(text: Str) -> Set<Text> {
-  var words = Set<Text>()
-  for word in text.words() { words.add(word) }
-  words
-}
+pub fn word_list(text: Str) -> List<Text> { text.words().list().map(word => Text(word)) }
 
 pub fn is_word(letters: Str) -> Bool { known_words.has(letters) }
 
