@@ -10,13 +10,17 @@ const house_words = lexicon.word_list(house_text)
 // Each house is the best of this many words. Trying them all would give the same pairs too often.
 const candidate_count = 90
 
+// A tray with more complete streets than this can be solved without looking.
+const most_solutions = 8
+
 data Join { house: Text, hidden: Hidden }
 
 // The same arguments always give the same puzzle.
 pub fn new_puzzle(seed: Int, lot_count: Size, spare_count: Size) -> Puzzle {
   var rng = random.new(seed)
   loop {
-    if attempt(edit rng, lot_count, spare_count) is some(puzzle) { return puzzle }
+    puzzle = attempt(edit rng, lot_count, spare_count) else continue
+    if puzzle.solutions.size <= most_solutions { return puzzle }
   }
 }
 
