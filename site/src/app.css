@@ -19,6 +19,7 @@ h2 small { margin-left: 0.4rem; color: #b4b6d4; font: 400 0.85rem var(--font-san
   gap: 0.9rem;
   max-width: 62rem;
   margin-inline: auto;
+  outline: none;
   padding: 0.3rem 0.9rem 0.8rem;
 }
 

@@ -44,6 +44,12 @@ pub fn start_over() {
   finish_move(0, narration.opening)
 }
 
+pub fn visit(next: levels.Number) {
+  @number = next
+  @street = Street(levels.puzzle_for(next))
+  finish_move(0, narration.opening)
+}
+
 // The first call clears a lot and gives away its hidden word, and a second builds the house.
 pub fn ask_for_help() {
   if @hint is some(given) {

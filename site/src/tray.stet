@@ -1,3 +1,4 @@
+import ./clicks { is_single }
 import ./game
 
 // A word keeps its place in the tray when it's built, so that the others don't jump about.
@@ -7,7 +8,7 @@ pub view Tray() {
       <button
         class="tile plain"
         aria-pressed={game.street.lot_of(word) is not none}
-        on.click={if event.click_count < 2 { game.choose_word(word) }}
+        on.click={if is_single(event) { game.choose_word(word) }}
       >
         {word.upper_ascii()}
       </button>

@@ -1,0 +1,39 @@
+import icons { Icon }
+import ./clicks { is_single }
+import ./game
+import ./levels
+
+// Takes the tray's place once the river reaches the harbor.
+pub view Ending() {
+  depth = game.river.depth()
+  greatest = game.street.puzzle.greatest_depth()
+
+  <section class="ending" aria-labelledby="ending-title">
+    <h3 id="ending-title">"{game.place.river} reaches the harbor!"</h3>
+    <p class="story">{game.place.story}</p>
+    <div class="gauge" aria-hidden="true">
+      for letter in 0..greatest {
+        <span class.filled={letter < depth} style.--order={letter}></span>
+      }
+    </div>
+    <p class="depth">
+      "Your river is {depth} letters deep. "
+      if depth < greatest {
+        "This tray hides one of {greatest}."
+      } else {
+        "None in this tray is deeper."
+      }
+    </p>
+    <div class="row">
+      <button class="ghost" on.click={if is_single(event) { game.start_over() }}>
+        <Icon name={icons.rotate_ccw}/>
+        if depth < greatest { "Dig deeper" } else { "Build it again" }
+      </button>
+      if levels.Number.of(game.number + 1) is some(next) {
+        <button class="primary" autofocus on.click={if is_single(event) { game.visit(next) }}>
+          "Next street" <Icon name={icons.arrow_right}/>
+        </button>
+      }
+    </div>
+  </section>
+}
