@@ -1,5 +1,5 @@
 import test_tabs { css, open_tab }
-import ./helpers { build, houses, message }
+import ./helpers { choose, houses, message }
 
 with test_tabs
 
@@ -7,7 +7,7 @@ test "words are built from left to right, and the hidden letters light up" {
   tab = open_tab("/")
   expect tab.texts(css(".tile")) == ["EXTRA", "INK", "ITEM", "PONY", "WOLF"]
   expect houses(tab) == "EXTRA - - -" and tab.count(css(".letter.lit")) == 0
-  build(tab, "INK WOLF")
+  choose(tab, "INK WOLF")
   expect houses(tab) == "EXTRA INK WOLF -"
   expect tab.texts(css(".letter")).join("") == "EXTRAINKWOLF"
   expect tab.texts(css(".letter.lit")).join("") == "RAIN"
@@ -16,17 +16,17 @@ test "words are built from left to right, and the hidden letters light up" {
 
 test "a house comes down from the street or the tray, and its lot is filled next" {
   tab = open_tab("/")
-  build(tab, "WOLF INK")
+  choose(tab, "WOLF INK")
   tab.click("Lot 2: WOLF")
   expect houses(tab) == "EXTRA - INK -"
-  build(tab, "INK PONY")
+  choose(tab, "INK PONY")
   expect houses(tab) == "EXTRA - PONY -"
 }
 
 test "any lot can be built on first" {
   tab = open_tab("/")
   tab.click("Lot 4: empty")
-  build(tab, "PONY INK")
+  choose(tab, "PONY INK")
   expect houses(tab) == "EXTRA INK - PONY"
   tab.click("Start over")
   expect houses(tab) == "EXTRA - - -"
@@ -40,13 +40,13 @@ test "a double click builds a word, and doesn't take it straight back" {
 
 test "the game says why a cellar is wet or dry" {
   tab = open_tab("/")
-  build(tab, "WOLF")
+  choose(tab, "WOLF")
   expect message(tab) == "RAW hides in EXTRA WOLF, but that cellar wants a watery word."
-  build(tab, "PONY")
+  choose(tab, "PONY")
   expect message(tab) == "The river finds no word across WOLF PONY."
-  build(tab, "PONY ITEM WOLF")
+  choose(tab, "PONY ITEM WOLF")
   expect message(tab) == "Choose a word for lot 2."
-  build(tab, "INK")
+  choose(tab, "INK")
   expect message(tab) == "RAIN runs through EXTRA INK. KITE runs through INK ITEM."
   expect tab.texts(css(".stage .sr-only")) == [
     "The cellar between lots 1 and 2 wants a watery word. RAIN runs through EXTRA INK.",
@@ -57,14 +57,14 @@ test "the game says why a cellar is wet or dry" {
 
 test "a full street takes no more words" {
   tab = open_tab("/")
-  build(tab, "WOLF PONY INK ITEM")
+  choose(tab, "WOLF PONY INK ITEM")
   expect houses(tab) == "EXTRA WOLF PONY INK"
   expect message(tab) == "Every lot is taken. Choose a house to take it down."
 }
 
 test "a hint clears the lot and gives the hidden word, and then builds the house" {
   tab = open_tab("/")
-  build(tab, "INK WOLF")
+  choose(tab, "INK WOLF")
   tab.click("Dowse for a hint")
   expect message(tab) == "The dowsing rod dips. The right word on lot 3 would help to hide KITE."
   expect tab.texts(css(".hidden-word, .whisper, .unknown")) == ["RAIN", "KITE", "?"]

@@ -1,12 +1,17 @@
 // The game in progress, and the moves that change it.
+import storage
 import ./dowsing { Hint, dowse }
 import ./levels
 import ./narration
+import ./progress { Progress, Standing }
 import ./river { River }
 import ./street { Street }
 
-pub var number: levels.Number = 1
-pub var street = Street(levels.puzzle_for(1))
+live saved = storage.slot("progress", Progress {})
+pub live progress = @saved.value
+
+pub var number: levels.Number = @progress.current
+pub var street = @progress.street(@number)
 pub var message: Text = narration.opening
 pub var hint: Hint? = none
 
@@ -46,7 +51,7 @@ pub fn start_over() {
 
 pub fn visit(next: levels.Number) {
   @number = next
-  @street = Street(levels.puzzle_for(next))
+  @street = @progress.street(next)
   finish_move(0, narration.opening)
 }
 
@@ -65,4 +70,10 @@ fn finish_move(lot: Int, news: Str) {
   @cursor = lot
   @message = news
   @hint = none
+  save(@number, @street)
+}
+
+fn save(current: levels.Number, built: Street) {
+  standing = Standing.of(built)
+  @saved.change(it => it.record(current, built.lots, standing))
 }

@@ -15,7 +15,7 @@ pub fn street_of(words: Str) -> Street {
 
 pub fn spelled(street: Street) -> Text { street.lots.map(house => house else "-").join(" ") }
 
-pub fn build(tab: BrowserTab, words: Str) {
+pub fn choose(tab: BrowserTab, words: Str) {
   for word in words.words() { tab.click(word) }
 }
 

@@ -1,5 +1,5 @@
 import test_tabs { BrowserTab, css, open_tab }
-import ../helpers { build }
+import ../helpers { choose }
 
 with test_tabs
 
@@ -13,12 +13,12 @@ test "a join floods two basements, which flow once the spring reaches them" {
   expect tab.texts(css(".demand")) == ["watery", "any word", "any word"]
   expect waters(tab, "basement") == [4, 0, 0]
 
-  build(tab, "WOLF ITEM PONY")
+  choose(tab, "WOLF ITEM PONY")
   tab.click("Lot 2: WOLF")
   expect tab.texts(css(".still .hidden-word")) == ["TEMPO"]
   expect waters(tab, "basement") == [2, 2, 0] and waters(tab, "cellar") == [2, 1, 0]
 
-  build(tab, "INK")
+  choose(tab, "INK")
   expect tab.texts(css(".flowing .hidden-word")) == ["RAIN", "KITE", "TEMPO"]
   expect waters(tab, "basement") == [0, 0, 4]
 
@@ -28,7 +28,7 @@ test "a join floods two basements, which flow once the spring reaches them" {
 
 test "a hidden word is underlined, and its cellar is under the shared wall" {
   tab = open_tab("/")
-  build(tab, "INK ITEM")
+  choose(tab, "INK ITEM")
   tab.click("Lot 1: EXTRA")
   line = tab.bounding_box(css(".underline"))
   letters = tab.texts(css(".letter"))
@@ -45,9 +45,9 @@ test "a hidden word is underlined, and its cellar is under the shared wall" {
 test "the spring opens with the first cellar, and the harbor fills only with the last" {
   tab = open_tab("/")
   expect tab.count(css(".spring.flowing")) == 0
-  build(tab, "INK ITEM")
+  choose(tab, "INK ITEM")
   expect tab.count(css(".spring.flowing")) == 1 and tab.count(css(".harbor.flowing")) == 0
-  build(tab, "PONY")
+  choose(tab, "PONY")
   expect tab.count(css(".harbor.flowing")) == 1
   tab.click("Lot 1: EXTRA")
   expect tab.count(css(".flowing")) == 0

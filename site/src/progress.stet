@@ -1,0 +1,46 @@
+// What the browser remembers between visits.
+import json { Json }
+import ./levels { Number }
+import ./river { River }
+import ./street { Street }
+
+// These are in order from worst to best.
+pub table Standing | label: Str {
+  buried           | "still buried"
+  flowing          | "flowing"
+  deepest          | "at its deepest"
+}
+
+pub data Visit { lots: List<Text?>, best: Standing }
+pub data Progress { current: Number = 1, visits: Map<Int, Visit> = Map() }
+
+Standing is Json
+Visit is Json
+Progress is Json
+
+pub fn Standing.of(street: Street) -> Standing {
+  river = River.under(street)
+  if not river.is_complete() { return :buried }
+  if river.depth() < street.puzzle.greatest_depth() { :flowing } else { :deepest }
+}
+
+pub fn Progress.best(self, number: Int) -> Standing { @visits.get(number)?.best else :buried }
+
+pub fn Progress.record(edit self, number: Number, lots: [Text?], standing: Standing) {
+  claim Int(@best(number)) == max(Int(standing), Int(old @best(number)))
+  claim every other, visit in old @visits { other == number or @visits.get(other) == visit }
+
+  best = if Int(standing) > Int(@best(number)) { standing } else { @best(number) }
+  @visits[number] = Visit { lots, best }
+  @current = number
+}
+
+// Returns a street as the player left it.
+pub fn Progress.street(self, number: Number) -> Street {
+  puzzle = levels.puzzle_for(number)
+  if @visits.get(number) is some(visit) {
+    Street.restored(puzzle, visit.lots)
+  } else {
+    Street(puzzle)
+  }
+}
