@@ -13,6 +13,8 @@ h1 { margin: 0; color: var(--water-light); font: italic 400 1rem var(--font-head
 h2 { margin: 0; color: var(--paper); font: 700 clamp(1.35rem, 3vw, 1.8rem) / 1.15 var(--font-heading); }
 h2 small { margin-left: 0.4rem; color: #b4b6d4; font: 400 0.85rem var(--font-sans); letter-spacing: 0; }
 
+.menu { display: flex; }
+
 .workbench {
   display: grid;
   justify-items: center;

@@ -1,4 +1,5 @@
 import icons { Icon }
+import ./atlas { Atlas }
 import ./clicks { is_single }
 import ./ending { Ending }
 import ./game
@@ -22,12 +23,20 @@ view Page() {
 }
 
 view Header() {
+  var is_atlas_open = false
+
   <header>
     <hgroup>
       <h1>"The River Under the Street"</h1>
       <h2>{game.place.river} <small>" Street {game.number} · {game.place.city}"</small></h2>
     </hgroup>
+    <div class="menu">
+      <button class="ghost" aria-label="Rivers" on.click={@is_atlas_open = true}>
+        <Icon name={icons.map}/><span class="wide-only">"Rivers"</span>
+      </button>
+    </div>
   </header>
+  if @is_atlas_open { <Atlas on.close={@is_atlas_open = false}/> }
 }
 
 view Tools() {

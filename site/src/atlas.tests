@@ -1,0 +1,54 @@
+import test_tabs { css, open_tab }
+import ./helpers { choose, houses }
+
+with test_tabs
+
+test "any street can be visited, and each is kept as it was left" {
+  tab = open_tab("/")
+  choose(tab, "INK")
+  tab.click("Rivers")
+  expect tab.texts(css(".tally span")) == ["0 of 100 flowing", "0 at full depth"]
+  expect tab.count(css(".entry")) == 100
+  tab.click("Street 5, The Poddle, still buried")
+  expect houses(tab) == "TUNDRA - - - -"
+  tab.click("Rivers")
+  tab.click("Street 1, The Walbrook, still buried")
+  expect houses(tab) == "EXTRA INK - -"
+}
+
+test "a river keeps its best standing when its street is taken down" {
+  tab = open_tab("/")
+  choose(tab, "INK ITEM PONY")
+  tab.click("Next street")
+  choose(tab, "TACO VETO YARN")
+  tab.click("Dig deeper")
+  tab.reload()
+  tab.click("Rivers")
+  expect tab.texts(css(".tally span")) == ["2 of 100 flowing", "1 at full depth"]
+  expect tab.is_visible("Street 1, The Walbrook, at its deepest")
+  expect tab.is_visible("Street 2, The Fleet, flowing")
+}
+
+test "one tab doesn't undo another's win" {
+  first = open_tab("/")
+  second = open_tab("/")
+  choose(first, "INK ITEM")
+  choose(second, "WOLF")
+  choose(first, "PONY")
+  choose(second, "PONY")
+  second.click("Rivers")
+  expect second.is_visible("Street 1, The Walbrook, at its deepest")
+}
+
+test "the last street can be finished, and has no next" {
+  tab = open_tab("/")
+  tab.click("Rivers")
+  tab.click("Street 100, Tanner’s Burn, still buried")
+  for _ in 1..tab.count(css(".lot")) {
+    tab.click("Dowse for a hint")
+    tab.click("Build it for me")
+  }
+
+  expect tab.is_visible("Tanner’s Burn reaches the harbor!")
+  expect tab.texts(css(".ending button")) == ["Build it again"]
+}
