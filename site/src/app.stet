@@ -3,6 +3,7 @@ import ./atlas { Atlas }
 import ./clicks { is_single }
 import ./ending { Ending }
 import ./game
+import ./help { Help }
 import ./scene/scene { Scene }
 import ./tray { Tray }
 
@@ -24,6 +25,7 @@ view Page() {
 
 view Header() {
   var is_atlas_open = false
+  var is_help_open = false
 
   <header>
     <hgroup>
@@ -34,8 +36,12 @@ view Header() {
       <button class="ghost" aria-label="Rivers" on.click={@is_atlas_open = true}>
         <Icon name={icons.map}/><span class="wide-only">"Rivers"</span>
       </button>
+      <button class="ghost" aria-label="How to play" on.click={@is_help_open = true}>
+        <Icon name={icons.life_buoy}/><span class="wide-only">"How to play"</span>
+      </button>
     </div>
   </header>
+  if @is_help_open { <Help on.close={@is_help_open = false}/> }
   if @is_atlas_open { <Atlas on.close={@is_atlas_open = false}/> }
 }
 

@@ -1,0 +1,53 @@
+import ./lexicon
+import ./sheet { Sheet }
+
+pub view Help(on.close) {
+  var query = ""
+
+  <Sheet title="How to play" on.close={on.close()}>
+    <p>
+      "A lost river can flow only through words that hide across the walls between houses. "
+      "Build one unbroken stream from the spring to the harbor."
+    </p>
+    <p class="example" role="img" aria-label="RAIN hides in EXTRA INK.">
+      "EXT" <mark>"RA IN"</mark> "K"
+    </p>
+    <ul>
+      <li>
+        <b>"Build. "</b>
+        "Choose a word to put it on the marked lot. Choose a house to take it down, or an empty "
+        "lot to build there next."
+      </li>
+      <li>
+        <b>"Hide a word. "</b>
+        "It needs three or more letters in a row, with at least one from each house."
+      </li>
+      <li>
+        <b>"Mind the cellars. "</b>
+        "Some want an exact length. Some want a watery word, such as TIDE, DAMP, OTTER or RAFT."
+      </li>
+      <li>
+        <b>"Dig deep. "</b>
+        "The longest word that suits a cellar counts, and each of its letters deepens the river. "
+        "Every tray has a complete street, and its deepest can start from the house you’re given."
+      </li>
+    </ul>
+    <label>
+      "Does the river know a word?"
+      <input autocomplete="off" spellcheck="false" value={edit @query}/>
+    </label>
+    <p class="answer" role="status">{look_up(@query)}</p>
+  </Sheet>
+}
+
+fn look_up(query: Str) -> Text {
+  word = query.trim().lower_ascii()
+  shown = word.upper_ascii()
+  if word.is_empty() { return "It knows short, everyday words, but no names." }
+  if not lexicon.is_word(word) { return "No, it doesn’t know {shown}." }
+  if lexicon.is_watery(word) {
+    "Yes, and {shown} is watery."
+  } else {
+    "Yes, but {shown} isn’t watery."
+  }
+}

@@ -1,0 +1,18 @@
+import test_tabs { css, open_tab }
+
+test "the help says which words the river knows" with test_tabs {
+  tab = open_tab("/")
+  tab.click("How to play")
+  (typed, answer) = each(
+    (" Rain ", "Yes, and RAIN is watery."),
+    ("train", "Yes, but TRAIN isn’t watery."),
+    ("trai", "No, it doesn’t know TRAI."),
+  )
+  tab.type("Does the river know a word?", typed)
+  expect tab.texts(css(".answer")) == [answer]
+  tab.press("escape")
+  expect tab.count(css(".answer")) == 0
+}
+
+// These are the help's own examples.
+expect ["tide", "damp", "otter", "raft"].all(lexicon.is_watery)
