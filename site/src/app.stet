@@ -1,6 +1,7 @@
 import icons { Icon }
 import ./atlas { Atlas }
 import ./clicks { is_single }
+import ./crane
 import ./ending { Ending }
 import ./game
 import ./help { Help }
@@ -8,7 +9,11 @@ import ./scene/scene { Scene }
 import ./tray { Tray }
 
 view Page() {
-  <main class="dark">
+  <main
+    class="dark"
+    on.keydown.escape={crane.cancel()}
+    on.touchmove={if crane.load is not none { event.prevent_default() }}
+  >
     <Header/>
     <Scene key={game.number}/>
     <div class="workbench" tabindex="-1">
@@ -20,6 +25,7 @@ view Page() {
         <Tools/>
       }
     </div>
+    <crane.Load/>
   </main>
 }
 

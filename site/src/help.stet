@@ -15,8 +15,8 @@ pub view Help(on.close) {
     <ul>
       <li>
         <b>"Build. "</b>
-        "Choose a word to put it on the marked lot. Choose a house to take it down, or an empty "
-        "lot to build there next."
+        "Choose a word to put it on the marked lot, or drag it to any lot. Choose a house to take "
+        "it down, or an empty lot to build there next."
       </li>
       <li>
         <b>"Hide a word. "</b>

@@ -1,4 +1,5 @@
 import ./clicks { is_single }
+import ./crane
 import ./game
 
 // A word keeps its place in the tray when it's built, so that the others don't jump about.
@@ -8,6 +9,7 @@ pub view Tray() {
       <button
         class="tile plain"
         aria-pressed={game.street.lot_of(word) is not none}
+        on.pointerdown={crane.press(word, event)}
         on.click={if is_single(event) { game.choose_word(word) }}
       >
         {word.upper_ascii()}

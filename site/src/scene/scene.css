@@ -32,3 +32,5 @@ svg { display: block; width: 100%; overflow: visible; }
 @media (hover: hover) {
   .lot:hover { background: linear-gradient(transparent, rgb(255 255 255 / 0.12)); }
 }
+
+.lot.target { background: linear-gradient(transparent, rgb(255 221 138 / 0.5)); }

@@ -1,4 +1,6 @@
 // The street in cross-section, with a button laid over each lot.
+import ../clicks { is_single }
+import ../crane
 import ../game
 import ../narration
 import ./house { EmptyLot, House }
@@ -58,6 +60,8 @@ view LotButton(lot: Int, house: Text?) {
     style.--span={@plan.lot_width(lot)}
     aria-label="Lot {lot + 1}: {house?.upper_ascii() else "empty"}"
     aria-current={game.open_lot == lot}
-    on.click={game.choose_lot(lot)}
+    class.target={crane.target == lot}
+    on.pointerdown={if house is some(word) { crane.press(word, event) }}
+    on.click={if is_single(event) { game.choose_lot(lot) }}
   ></button>
 }
