@@ -10,6 +10,19 @@ pub var target: Int? = none
 live drag =
   dragging.drag<Text>(on.lift: lift(value), on.follow: aim(), on.drop: drop(), on.cancel: let_go())
 
+task scroll_at_edges {
+  run while @load is not none
+
+  scene = document.element("div#scene")
+  var last_frame = await Window.next_frame()
+  loop {
+    now = await Window.next_frame()
+    @drag.scroll_near_edges(scene, now - last_frame)
+    last_frame = now
+    aim()
+  }
+}
+
 pub fn press(word: Str, event: PointerEvent) { @drag.begin(word, event.handle) }
 
 pub fn cancel() {
@@ -26,7 +39,7 @@ fn lift(word: Str) {
 // A lot takes a drop anywhere in the picture above or below it.
 fn aim() {
   @target = none
-  scene = page.rect(".scene") else return
+  scene = page.rect("#scene") else return
   if not scene.y <= @drag.pointer.y < scene.y + scene.height { return }
   for lot in 0..game.street.lots.size {
     box = page.rect("#lot-{lot}") else continue

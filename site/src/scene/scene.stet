@@ -1,4 +1,5 @@
 // The street in cross-section, with a button laid over each lot.
+import browser
 import ../clicks { is_single }
 import ../crane
 import ../game
@@ -10,8 +11,21 @@ import ./underground { Underground }
 
 live plan = Plan.of(game.street)
 
+// The player is working at the wall before the open lot, or else wherever the river stops.
+live worksite = @plan.edges[game.open_lot else (game.river.reach() + 1)]
+
 pub view Scene() {
-  <div class="scene">
+  // On a narrow screen, only part of the street shows.
+  task keep_worksite_in_view {
+    restart on @worksite
+
+    await next_draw()
+    frame = document.element("div#scene")
+    x = F64(frame.scroll_width) * F64(@worksite) / F64(@plan.width)
+    frame.scroll_left = x - F64(frame.client_width) / 2.0
+  }
+
+  <div id="scene" class="scene">
     <div class="sky">
       <div class="stage" style.--width={@plan.width} style.--height={height}>
         <svg viewBox="0 {-sky_height} {@plan.width} {height}" aria-hidden="true">

@@ -1,4 +1,4 @@
-import test_tabs { BrowserTab, css, open_tab }
+import test_tabs { BrowserTab, becomes_true, css, open_tab }
 import ../helpers { choose }
 
 with test_tabs
@@ -51,4 +51,34 @@ test "the spring opens with the first cellar, and the harbor fills only with the
   expect tab.count(css(".harbor.flowing")) == 1
   tab.click("Lot 1: EXTRA")
   expect tab.count(css(".flowing")) == 0
+}
+
+const phone_width = 390
+
+fn comes_into_view(tab: BrowserTab, target: Str) -> Bool {
+  becomes_true(3s, () => {
+    box = tab.bounding_box(target)
+    box.x >= 0.0 and box.x + box.width <= F64(phone_width)
+  })
+}
+
+test "on a phone, the street scrolls to the open lot, and at last to the harbor" {
+  tab = open_tab("/")
+  tab.set_reduced_motion(true)
+  tab.resize(phone_width, 760)
+  expect tab.bounding_box("Lot 4: empty").x > 350.0
+  choose(tab, "INK ITEM")
+  expect comes_into_view(tab, "Lot 4: empty") and comes_into_view(tab, "Lot 3: ITEM")
+  choose(tab, "PONY")
+  expect comes_into_view(tab, css(".boat"))
+  expect not tab.overflows_horizontally(css("html"))
+}
+
+test "on a phone, the street scrolls under a word that's held at its edge" {
+  tab = open_tab("/")
+  tab.resize(phone_width, 760)
+  tab.point_at("INK", 10.0, 10.0)
+  tab.pointer_down()
+  tab.point_at(css("#scene"), 385.0, 120.0)
+  expect comes_into_view(tab, "Lot 4: empty")
 }
