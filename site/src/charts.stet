@@ -30,7 +30,7 @@ pub const all: List<Chart> = [
     river: "The Effra",
     city: "London",
     story: "It flows under Brixton, in the sewers that the Victorians built for it.",
-    words: "oval venom adult raven genie usher hero",
+    words: "oval venom adult raven genie attic hero",
     demands: [:length(5), :anything, :anything, :length(6)],
   },
   Chart {

@@ -9,22 +9,22 @@ aha ahead ahem ahold ahoy ahs aid aide aided aides aids ail ailed ails aim aimed
 airy aisle aisles ajar akin alarm alarmed alarms alas alb albs album albums alcove alder ale alee
 alert ales alga algae algal alias alibi alien align alike alit alive all allay allege alley alleys
 allow alloy allure ally almond almonds almost alms aloe aloes aloft aloha alone along aloof aloud
-alp alpaca alpha alps also altar altars alter alto altos alum alums always amass amaze amber ambers
-amble amen amend amens amid amigo amino amiss amity amok among amount amour amp amped ample amply
-amps amulet amulets amuse anchor and anew angel angels anger angering angle angry angst ani animal
-anime anise ankh ankhs ankle ankles annex annoy annul anode anodes anon answer ant ante antes anthem
-anthems anti antic antler antlers ants antsy anvil anvils any anyone aorta apace apart ape aped apes
-apex aphid aping app appeal appear apple apples apply apps apron aprons apse apses apt apter aptly
-aqua arbor arc arcade arced arch arched archer arches arcs ardent ardor are area areal areas arena
-arenas argue aria arias arid arise ark arks arm armada armed armor armors arms army aroma aromas
-arose around arrant array arrest arrive arrow arrows arson art artist arts artsy arty arum arums
-ascend ascent ascot ash ashen ashes ashore ashy aside ask asked askew asking asks asleep asp aspect
-aspen aspic asps assay assent assert assess asset assign assist assume assure aster astern asters
-astir astral astray asylum ate atilt atlas atlases atoll atom atoms atone atones atop attach attack
-attain attend attest attic attics attire attires audit auger auk auks aunt aunts aura aural auras
-aurora author auto autos autumn avail avast avenge avenue avenues aver avers avert avian avid avoid
-avow avows await awake award aware awash away awe awed awes awful awing awl awls awoke awry axe
-axed axes axial axing axiom axis axle axles aye ayes azure
+alp alpaca alpha alps also alt altar altars alter alto altos alum alums always amass amaze amber
+ambers amble amen amend amens amid amigo amino amiss amity amok among amount amour amp amped ample
+amply amps amulet amulets amuse anchor and anew angel angels anger angering angle angry angst ani
+animal anime anise ankh ankhs ankle ankles annex annoy annul anode anodes anon answer ant ante antes
+anthem anthems anti antic antler antlers ants antsy anvil anvils any anyone aorta apace apart ape
+aped apes apex aphid aping app appeal appear apple apples apply apps apron aprons apse apses apt
+apter aptly aqua arbor arc arcade arced arch arched archer arches arcs ardent ardor are area areal
+areas arena arenas argue aria arias arid arise ark arks arm armada armed armor armors arms army
+aroma aromas arose around arrant array arrest arrive arrow arrows arson art artist arts artsy arty
+arum arums ascend ascent ascot ash ashen ashes ashore ashy aside ask asked askew asking asks asleep
+asp aspect aspen aspic asps assay assent assert assess asset assign assist assume assure aster
+astern asters astir astral astray asylum ate atilt atlas atlases atoll atom atoms atone atones atop
+attach attack attain attend attest attic attics attire attires audit auger auk auks aunt aunts aura
+aural auras aurora author auto autos autumn avail avast avenge avenue avenues aver avers avert avian
+avid avoid avow avows await awake award aware awash away awe awed awes awful awing awl awls awoke
+awry axe axed axes axial axing axiom axis axle axles aye ayes azure
 
 baa babble babe babes baby back backs bacon bacons bad bade badge badged badger badges badly bag
 bagel bagels baggy bags bah bail bails bait baits bake baked baker bakers bakes baking bald bale
@@ -82,7 +82,7 @@ clean clear cleat clef clefs cleft clerk clever click client cliff climb clinch 
 clips cloak clock clocked clocks clod clods clog clogs clone clop close closet clot cloth clots
 cloud clout clove clover clovers clown club clubs cluck clue clues clump clung clutch coach coaches
 coal coaled coals coarse coast coaster coat coats coax cob cobra cobras cobs cock cocks cocoa cocoas
-cod coda codas code coded codes coding cods coerce coffee coffees cog cogs coil coils coin coins
+cod coda codas code coded codes coding cods coerce coffee coffees cog cogs coil coils coin coins col
 cola colas cold colds colic collar colon color colt colts column coma comas comb combs come comedy
 comer comes comet comets comic comma commas commend comment common con concern conch conches condo
 condor cone cones conga cons consent consult contain contest convent coo cooed cook cooks cool cools
@@ -133,20 +133,20 @@ dying dyke dykes
 each eager eagle eagles ear earl earls early earn earns earring ears earth earthen earths earthy
 ease eased easel easels eases easily east easy eat eaten eater eating eats eave eaves ebb ebbed ebbs
 ebony echo echoed echoes eco ecru eddy edge edged edger edges edgy edict edify edit editor editors
-edits eek eel eels eerie effect effort efforts egad egg egged eggs ego egos egret eider eight eject
-eke eked ekes eking elan elate elbow elbows elder elders elect elegy eleven elf elfin elide elite
-elk elks ell ells elm elms elope else elude elven elver elvers elves email embark embed ember embers
-emcee emend emerge emery emir emit emits emo emote empire empires employ empty emu emus enable enact
-enamel enamels encase encore end endear ended ending endive endives endow ends endure enemy energy
-engage engine engines enigma enjoy enlist ennui enough enrage enrich enroll ensue ensure entail
-enter entered enters entice entire entree entry envoy envoys envy eon eons epee epic epics epoch
-epoxy equal equip era eras erase eraser erasers ere erect erg ergo ergs ermine ermines erode erodes
-eroding err errand errands errata erred erring error errors errs erst erupt escape escort espy essay
-essays estate estates esteem ester estuary eta etch etches ether ethers ethic ethnic ethos euro
-euros evade eve even evens event events ever every eves evict evil evils evoke ewe ewer ewers ewes
-exact exalt exam exams exceed excel excite excuse exert exhale exile exist exit exited exits exotic
-expand expect expel expert expire expo export expos expose extend extent extol extort extra extras
-exude exult eye eyed eyes eyrie
+edits eek eel eels eerie effect effort efforts eft egad egg egged eggs ego egos egret eider eight
+eject eke eked ekes eking elan elate elbow elbows elder elders elect elegy eleven elf elfin elide
+elite elk elks ell ells elm elms elope else elude elven elver elvers elves email embark embed ember
+embers emcee emend emerge emery emir emit emits emo emote empire empires employ empty emu emus
+enable enact enamel enamels encase encore end endear ended ending endive endives endow ends endure
+enemy energy engage engine engines enigma enjoy enlist ennui enough enrage enrich enroll ensue
+ensure entail enter entered enters entice entire entree entry envoy envoys envy eon eons epee epic
+epics epoch epoxy equal equip era eras erase eraser erasers ere erect erg ergo ergs ermine ermines
+erode erodes eroding err errand errands errata erred erring error errors errs erst erupt escape
+escort espy essay essays estate estates esteem ester estuary eta etch etches ether ethers ethic
+ethnic ethos euro euros evade eve even evens event events ever every eves evict evil evils evoke ewe
+ewer ewers ewes exact exalt exam exams exceed excel excite excuse exert exhale exile exist exit
+exited exits exotic expand expect expel expert expire expo export expos expose extend extent extol
+extort extra extras exude exult eye eyed eyes eyrie
 
 fable fables fabric face faced faces facet fact factor facts fad fade faded fades fading fads fail
 fails fain faint fair fairs fairy faith fake faked fakes faking falcon fall falls false falter fame
@@ -158,8 +158,8 @@ fens feral fern ferns ferret ferry fest fester fests feta fetal fetch fete fetes
 fever few fewer fey fez fezes fiat fiats fib fiber fibs fiddle fie fief fiefs field fiend fiery
 fiesta fife fifes fifth fifty fig fight figs figure filch file filed filer files filet fill fills
 filly film films filmy filter filth fin final finale finch find finds fine fined finer fines finger
-finish finite fins fir fire fired fires firm firms firs first fish fisher fishy fist fists fit fits
-fitter five fiver fix fixed fixer fixes fizz fizzy fjord flab flag flags flail flair flak flake
+finish finite fink fins fir fire fired fires firm firms firs first fish fisher fishy fist fists fit
+fits fitter five fiver fix fixed fixer fixes fizz fizzy fjord flab flag flags flail flair flak flake
 flaky flame flan flank flans flap flaps flare flash flask flat flats flatter flavor flaw flaws flax
 flay flays flea fleas fleck fled flee flees fleet flesh flew flex flick flier flies flinch fling
 flint flip flips flirt flit flits float flock floe floes flog flogs flood floor flop flops flora
@@ -242,9 +242,9 @@ kindly kinds king kings kink kinks kiosk kiss kit kite kites kith kits kitten ki
 knave knead knee kneel kneeled knees knell knelt knew knife knit knits knob knobs knock knoll knot
 knots know known knows koala koalas koi krill kudos
 
-lab label labeled labels labor labs lace laced laces lack lacking lacks lacy lad ladder ladders lade
-laden ladle ladled lads lady lag lager lagoon lags laid lain lair laird lairs laity lake lakes lam
-lama lamas lamb lambs lame lament lamer lamp lamps lance lancer land lands lane lanes lank lanky
+lab label labeled labels labor labs lac lace laced laces lack lacking lacks lacy lad ladder ladders
+lade laden ladle ladled lads lady lag lager lagoon lags laid lain lair laird lairs laity lake lakes
+lam lama lamas lamb lambs lame lament lamer lamp lamps lance lancer land lands lane lanes lank lanky
 lantern lap lapel laps lapse laptop larch lard larder lards large larger largo lark larked larks
 larva laser lash lashed lashes lass lasses lasso last lastly lasts latch latched latches late lately
 latent later latest latex lath lathe lather laths latte latter laud lauds laugh launch laurel lava
@@ -269,7 +269,7 @@ lucid luck lucks lucky lucre lug luge luges lugs lull lulls lumber lumen lump lu
 lunar lunch lunched lunches lung lunge lungs lurch lure lured lures lurid lurk lurks lush lusher
 lust lusts lusty lute lutes lye lyes lying lymph lynx lyre lyres lyric
 
-mac macaw mace maces macho macro mad madam madams made madly mafia mage mages magi magic magics
+mac macaw mace maces macho macro mad madam madams made madly mafia mag mage mages magi magic magics
 magma magnet maid maids mail mails maim maims main mainly mains maize major make maker makes male
 males mall mallet malls malt malts mama mamas mamba mambo mammal man manage mane manes manga mange
 mango mangos mangy mania manic manly manna manner manor manors mans manse manta mantel mantle mantra
@@ -282,7 +282,7 @@ meek meet meets mega meh meld melding melds melee mellow melon melons melt melts
 memo memory memos men menace mend mending mends mental mention mentor menu menus meow meows merchant
 mercy mere merely meres merge merit merited merits merry mesa mesas mesh meshed mess messy met meta
 metal meted meteor meter method metre metres metro metros mew mews mic mica micas mice micro mid
-middle midge midst mien might mild mile miles milk milks milky mill mills mime mimed mimeo mimes
+middle midge midst mien might mil mild mile miles milk milks milky mill mills mime mimed mimeo mimes
 mimic mince mind minds mine mined miner mines mingle mini minis mink minks minnow minor mint minted
 mints minty minus minute mire mired mires miring mirror mirth miser miso miss mist mists misty mite
 miter mites mitt mitten mitts mix mixed mixer mixes moan moans moat moats mob mobs mocha mock mocks
@@ -293,8 +293,8 @@ morsel mortal mortar mosaic moss mossy most mostly mote motel motet moth mother 
 motored motors motto mottos mound mount mourn mouse mousy mouth move moved mover movers moves movie
 mow mowed mower mown mows much muck mucks mucky mucus mud muddy muds muff muffin muffs mug muggy
 mugs mulch mule mules mull mulls mum mummy mums munch mural murk murky murmur muscle muse mused
-muses museum mush mushy music musk musks musky mussel must muster musts musty mute muted muter mutes
-mutt mutter mutts myrrh myth myths
+muses museum mush musher mushy music musk musks musky mussel must muster musts musty mute muted
+muter mutes mutt mutter mutts myrrh myth myths
 
 nab nabs nacho nacre nadir nag nags nah nail nails naive naked name named namely names nanny nap
 nape napes napkin naps narrow nary nasal nasty natal nation native natty nature naval nave navel
@@ -330,37 +330,38 @@ pars parse parson part partly parts party pass past pasta pastas paste pasted pa
 pastors pastry pasts pasty pat patch pate patent pates path paths patio patios patron pats patty
 pause pave paved paves paw pawed pawn pawns paws pay payee payer pays pea peace peach peaches peak
 peaks peal peals peanut pear pearl pearly pears peas peat peats peaty pebble pecan pecans peck pecks
-pedal pedaled pedals pedant peek peeks peel peels peep peeps peer peers peeve peg pegs pelt pelts
-pen penal pence pencil penne penny pens pent peon peons peony pep pepper peppered peppers peps per
-perch perches peril perish perk perking perks perky person pert pesky peso pesos pest pester pesto
-pests pet petal petals petite petrel pets petty pew pews phase phew phi phone phony photo photos
-piano pianos pic pick picket picking pickle picks picky picnic pics pie piece pier pierce piers pies
-piety pig pigeon piggy pigs pike pikes pile piled piles pill pillar pillow pills pilot piloted
-pilots pin pinch pine pined pines ping pings pink pinks pinky pinot pins pint pinto pints pious pip
-pipe piped piper pipes pips pique pirate piston pit pita pitas pitch pith piths pithy pits pity
-pivot pixel pixie pizza pizzas place plaid plain plait plan plane planet plank plans plant planter
-plash plasma plaster plate play player plays plaza plazas plea plead pleas pleat plenty plied plies
-plod plods plop plops plot plots plow plows ploy ploys pluck plug plugs plum plumb plume plumes
-plump plumped plums plunge plus plush ply poach pock pocket pod pods poem poems poet poetic poetry
-poets point poise poke poked poker pokes poking poky polar pole poled poles polite polka polkas poll
-polls polo polos polyp pomp pomps pond ponder ponds pong pony pooch pool pools poor pop pope popes
-poppy pops porch porches pore pored pores poring port ports pose posed poser poses posh posit posse
-post postal poster posts pot potato potatoes potion pots pouch pound pour pours pout pouts powder
-power pox pram prams prance prank prawn pray prays preach preen prep preps present press pretend
-pretty prey preys price prick pride pried pries prim prime prince print prior prism prison prize pro
-probe prod prods prof profit prom promo proms prone prong proof prop proper props pros prose proud
-prove proven prow prowl prows proxy prude prune pry psalm psi pub public pubs puce puck pucks puddle
-pudgy puff puffin puffs puffy pug pugs pull pulley pulls pulp pulps pulpy pulse puma pumas pump
-pumps pun punch puns punt punts puny pup pupa pupas pupil puppet puppy pups pure puree purer purge
-purl purls purple purr purrs purse pus push pushy put puts putt putts putty puzzle pylon pyre pyres
+pedal pedaled pedals pedant pee peek peeks peel peels peep peeps peer peers peeve peg pegs pelt
+pelts pen penal pence pencil penne penny pens pent peon peons peony pep pepper peppered peppers peps
+per perch perches peril perish perk perking perks perky person pert pesky peso pesos pest pester
+pesto pests pet petal petals petite petrel pets petty pew pews phase phew phi phone phony photo
+photos piano pianos pic pick picket picking pickle picks picky picnic pics pie piece pier pierce
+piers pies piety pig pigeon piggy pigs pike pikes pile piled piles pill pillar pillow pills pilot
+piloted pilots pin pinch pine pined pines ping pings pink pinks pinky pinot pins pint pinto pints
+pious pip pipe piped piper pipes pips pique pirate piston pit pita pitas pitch pith piths pithy pits
+pity pivot pixel pixie pizza pizzas place plaid plain plait plan plane planet plank plans plant
+planter plash plasma plaster plate play player plays plaza plazas plea plead pleas pleat plenty
+plied plies plod plods plop plops plot plots plow plows ploy ploys pluck plug plugs plum plumb plume
+plumes plump plumped plums plunge plus plush ply poach pock pocket pod pods poem poems poet poetic
+poetry poets point poise poke poked poker pokes poking poky polar pole poled poles polite polka
+polkas poll polls polo polos polyp pomp pomps pond ponder ponds pong pony pooch pool pools poor pop
+pope popes poppy pops porch porches pore pored pores poring port ports pose posed poser poses posh
+posit posse post postal poster posts pot potato potatoes potion pots pouch pound pour pours pout
+pouts powder power pox pram prams prance prank prawn pray prays preach preen prep preps present
+press pretend pretty prey preys price prick pride pried pries prim prime prince print prior prism
+prison prize pro probe prod prods prof profit prom promo proms prone prong proof prop proper props
+pros prose proud prove proven prow prowl prows proxy prude prune pry psalm psi pub public pubs puce
+puck pucks puddle pudgy puff puffin puffs puffy pug pugs pull pulley pulls pulp pulps pulpy pulse
+puma pumas pump pumps pun punch puns punt punts puny pup pupa pupas pupil puppet puppy pups pure
+puree purer purge purl purls purple purr purrs purse pus push pushy put puts putt putts putty puzzle
+pylon pyre pyres
 
 qua quack quad quads quaff quail quake qualm quark quarry quart quash quasi quay quays queen quell
 quench query quest queue quick quid quiet quill quilt quip quips quirk quit quite quits quiver quota
 quote quoth
 
-rabbi rabbis rabbit rabble rabid race raced racer races rack racket racks racy radar radars radii
-radio radioed radios radish radon raft rafter rafts rag rage raged rages rags rah raid raids rail
-rails rain rained rains rainy raise raisin rake raked rakes raking rally ram ramble ramen ramp
+rabbi rabbis rabbit rabble rabid race raced racer races rack racket racks racy rad radar radars
+radii radio radioed radios radish radon raft rafter rafts rag rage raged rages rags rah raid raids
+rail rails rain rained rains rainy raise raisin rake raked rakes raking rally ram ramble ramen ramp
 ramped ramps rams ran ranch rancher ranches random rang range ranged ranger ranges rangy rank ranks
 ransom rant ranter rants rap rapid rapids raps rapt rare rarely rarer rarest rascal rash rasp rasps
 raspy raster rat rate rated rates rather ratio ration rats rattle ratty rave raved ravel raven
@@ -370,25 +371,25 @@ rear rearing rearm rears reason rebar rebel rebus rebut rec recall recant recap 
 recipe recipes recite reckon record recur red redid redo reds reduce reed reedit reeds reedy reef
 reefs reek reeking reeks reel reeled reels ref refer refit reflex reform refs refuge refuse regain
 regal regard regent region rehab reign rein reins reject relate relax relay relent relic relics
-relish relit rely remade remain remake remark remind remit remix remote remove rend render rends
-renew rent rental rentals renter rents rep repair repay repeal repeat repel repent reply report reps
-reran rerun resat rescue resent reset reside resign resin resist resit resort rest rested rests
-result resume retag retail retain retake retell retie retina retire retort retro retry return reuse
-rev reveal revel revere revert review revise revs reward rhea rhino rhinos rho rhyme rib ribbon
-ribbons ribs rice rices rich richer richest rick ricks rid riddle ride rider rides ridge ridged
-ridges rids rife riff riffs rifle rift rifts rig right rigid rigor rigs rile riled riles rill rills
-rim rime rimed rimes rims rind rinds ring ringed ringer rings rink rinks rinse riot riots rip ripe
-ripen riper ripple rips rise risen riser rises risk risks risky rite rites ritzy rival riven river
-rivers rivet roach road roads roam roams roan roans roar roars roast roaster rob robber robe robed
-robes robin robing robins robot robs roc rock rocked rocker rocket rocks rocky rocs rod rode rodeo
-rods roe roes rogue roil roils role roles roll roller rolls romp romps rondo rood roods roof roofed
-roofs rook rookie rookies rooks room roomed rooms roomy roost root roots rope roped ropes rose roses
-roster rosy rot rota rotas rotate rote rotor rots rotten rouge rough round rouse rout route routed
-router routes routs rove roved rover rovers roves row rowan rowdy rowed rower rows royal rub rubber
-ruble rubs ruby rudder ruddy rude ruder rue rued rues ruff ruffs rug rugby rugs ruin ruing ruins
-rule ruled ruler rules rum rumba rumbas rummy rumor rump rumps rums run rune runes rung rungs runic
-runner runny runs runt runts rupee rural ruse ruses rush rushed rusk rusks rust rusted rustic rustle
-rustled rusts rusty rut ruts rye ryes
+relish relit rely remade remain remake remark remind remit remix remote remove renal rend render
+rends renew rent rental rentals renter rents rep repair repay repeal repeat repel repent reply
+report reps reran rerun resat rescue resent reset reside resign resin resist resit resort rest
+rested rests result resume retag retail retain retake retell retie retina retire retort retro retry
+return reuse rev reveal revel revere revert review revise revs reward rhea rhino rhinos rho rhyme
+rib ribbon ribbons ribs rice rices rich richer richest rick ricks rid riddle ride rider rides ridge
+ridged ridges rids rife riff riffs rifle rift rifts rig right rigid rigor rigs rile riled riles rill
+rills rim rime rimed rimes rims rind rinds ring ringed ringer rings rink rinks rinse riot riots rip
+ripe ripen riper ripple rips rise risen riser rises risk risks risky rite rites ritzy rival rive
+riven river rivers rivet roach road roads roam roams roan roans roar roars roast roaster rob robber
+robe robed robes robin robing robins robot robs roc rock rocked rocker rocket rocks rocky rocs rod
+rode rodeo rods roe roes rogue roil roils role roles roll roller rolls romp romps rondo rood roods
+roof roofed roofs rook rookie rookies rooks room roomed rooms roomy roost root roots rope roped
+ropes rose roses roster rosy rot rota rotas rotate rote rotor rots rotten rouge rough round rouse
+rout route routed router routes routs rove roved rover rovers roves row rowan rowdy rowed rower rows
+royal rub rubber ruble rubs ruby rudder ruddy rude ruder rue rued rues ruff ruffs rug rugby rugs
+ruin ruing ruins rule ruled ruler rules rum rumba rumbas rummy rumor rump rumps rums run rune runes
+rung rungs runic runner runny runs runt runts rupee rural ruse ruses rush rushed rusk rusks rust
+rusted rustic rustle rustled rusts rusty rut ruts rye ryes
 
 saber sable sac sack sacks sacred sacs sad saddle sadly safari safaris safe safely safer safes sag
 saga sagas sage sages sago sags said sail sailor sails saint sake sakes salad salads salami salamis
@@ -458,34 +459,34 @@ tan tang tangle tango tangos tangs tangy tank tanks tans tap tapas tape taper ta
 tardy tare tares target tarn tarns taro taros tarot tarp tarps tarring tarry tars tart tartan tarter
 tarts taser task tasks tassel taste tasted tastes tasty tat tater tats tattoo tatty tau taunt taupe
 taut tavern tawny tax taxed taxes taxi taxis tea teach teacher teaches teak teaks teal teals team
-teamed teams teapot tear tears teary teas tease teat tech teddy tee teed teem teems teen teens teeny
-tees teeth tell teller tells telly temp temper temple temples tempo tempos temps tempt ten tenant
-tend tender tendon tends tenet tennis tennises tenon tenor tens tense tenser tent tenth tents tepee
-tepid term termed terms tern terns terra terror terry terse test tests testy tether text texts than
-thane thank that thaw thaws the thee theft their them theme themed themes then there these theta
-they thick thief thigh thin thine thing think thins third thirst this tho thong thorn thorns those
-thou thread threaded threads three threw thrill thrive throat throb throne throw thru thrum thud
-thuds thug thugs thumb thumbed thumbs thump thus thy thyme tiara tiaras tibia tic tick ticket
-tickets ticking tickle ticks tics tidal tide tided tides tiding tidy tie tied tier tiers ties tiff
-tiffs tiger tigers tight tilde tildes tile tiled tiles till tilled tills tilt tilts timber timbers
-time timed timer times timid tin tinder tine tines tinge tinker tinny tins tinsel tint tints tiny
-tip tips tipsy tiptoe tire tired tires tiring titan tithe title titled titles toad toads toady toast
-toasted toaster toasts today toddy toe toed toes toff toffee toffs tofu tofus tog toga togas togs
-toil toils token told toll tolls tom tomato tomatoes tomb tombs tome tomes toms ton tonal tone toned
-toner tones tong tongs tongue tonic tonne tons too took tool tools toot tooth toots top topaz topic
-topple tops tor torch torched torches tore torn torrent tors torso tort torte torts toss tot total
-tote toted totem totes tots totter toucan toucans touch tough tour tours tout touts tow towed towel
-towels tower towered towers town towns tows toxic toxin toy toyed toys trace traced track tract
-trade trader trades trading tragic trail train trains trait tram tramp trams trance trap traps trash
-trashed travel trawl tray trays tread treat treaty tree treed trees trek treks tremor trench trend
-triad trial tribe trice trick trickle tried tries trifle trill trim trims trio trios trip tripe
-triple trips trite trod troll troop trope trophy trot trots trough trout trove troves trowel truce
-truck true truer truly trump trunk truss trust truth try tryst tsar tsars tsk tsks tsunami tub tuba
-tubas tubby tube tuber tubes tubs tuck tucks tuft tufts tug tugs tulip tulips tulle tumble tummy
-tumor tun tuna tunas tundra tundras tune tuned tuner tunes tunic tunics tunnel tuns turbo turf turfs
-turkey turn turnip turns turret turtle tush tusk tusks tut tutor tutored tutors tuts tutu tutus tux
-tuxedo tuxes twain twang tweak twee tweed tweet twelve twenty twice twig twigs twill twin twine
-twins twirl twist twit twits two twos tying tyke tykes type typed types tyre tyres tyro tyros
+teamed teams teapot tear tears teary teas tease teasel teat tech teddy tee teed teem teems teen
+teens teeny tees teeth tell teller tells telly temp temper temple temples tempo tempos temps tempt
+ten tenant tend tender tendon tends tenet tennis tennises tenon tenor tens tense tenser tent tenth
+tents tepee tepid term termed terms tern terns terra terror terry terse test tests testy tether text
+texts than thane thank that thaw thaws the thee theft their them theme themed themes then there
+these theta they thick thief thigh thin thine thing think thins third thirst this tho thong thorn
+thorns those thou thread threaded threads three threw thrill thrive throat throb throne throw thru
+thrum thud thuds thug thugs thumb thumbed thumbs thump thus thy thyme tiara tiaras tibia tic tick
+ticket tickets ticking tickle ticks tics tidal tide tided tides tiding tidy tie tied tier tiers ties
+tiff tiffs tiger tigers tight tilde tildes tile tiled tiles till tilled tills tilt tilts timber
+timbers time timed timer times timid tin tinder tine tines tinge tinker tinny tins tinsel tint tints
+tiny tip tips tipsy tiptoe tire tired tires tiring titan tithe title titled titles toad toads toady
+toast toasted toaster toasts today toddy toe toed toes toff toffee toffs tofu tofus tog toga togas
+togs toil toils token told toll tolls tom tomato tomatoes tomb tombs tome tomes toms ton tonal tone
+toned toner tones tong tongs tongue tonic tonne tons too took tool tools toot tooth toots top topaz
+topic topple tops tor torch torched torches tore torn torrent tors torso tort torte torts toss tot
+total tote toted totem totes tots totter toucan toucans touch tough tour tours tout touts tow towed
+towel towels tower towered towers town towns tows toxic toxin toy toyed toys trace traced track
+tract trade trader trades trading tragic trail train trains trait tram tramp trams trance trap traps
+trash trashed travel trawl tray trays tread treat treaty tree treed trees trek treks tremor trench
+trend triad trial tribe trice trick trickle tried tries trifle trill trim trims trio trios trip
+tripe triple trips trite trod troll troop trope trophy trot trots trough trout trove troves trowel
+truce truck true truer truly trump trunk truss trust truth try tryst tsar tsars tsk tsks tsunami tub
+tuba tubas tubby tube tuber tubes tubs tuck tucks tuft tufts tug tugs tulip tulips tulle tumble
+tummy tumor tun tuna tunas tundra tundras tune tuned tuner tunes tunic tunics tunnel tuns turbo turf
+turfs turkey turn turnip turns turret turtle tush tusk tusks tut tutor tutored tutors tuts tutu
+tutus tux tuxedo tuxes twain twang tweak twee tweed tweet twelve twenty twice twig twigs twill twin
+twine twins twirl twist twit twits two twos tying tyke tykes type typed types tyre tyres tyro tyros
 
 udder udders ugh ugly ulcer ulna ulnar ultra umber umbra ump umpire umpires unable uncap uncle
 uncles uncut under undid undo undue unfed unfit unify union unit unite united unites units unity
