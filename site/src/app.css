@@ -5,6 +5,7 @@ header {
   align-items: start;
   justify-content: space-between;
   gap: 0.5rem;
+  min-height: calc(50dvh - 410px); /* A tall window gets more sky. */
   padding: 0.9rem clamp(0.9rem, 3vw, 2rem) 0.2rem;
   background: var(--night);
 }

@@ -11,6 +11,7 @@
 .paint-4 { --paint: #a95d70; }
 .paint-5 { --paint: #6f8656; }
 .paint-6 { --paint: #86609a; }
+.paint-7 { --paint: #4a86a6; }
 
 .facade, .roof { fill: var(--paint); }
 .roof.pitched, .roof.mansard { fill: #4d4766; }

@@ -2,12 +2,12 @@
 import ./plan { house_width, letter_width, wall_width }
 
 const shop_height = 58
-const storey_height = 34
-const paint_count = 7
+const floor_height = 34
+const paint_count = 8
 
 type Roof = pitched | stepped | bell | mansard
 
-// A word always gets the same house, since its looks are picked by its letters.
+// A word always gets the same shape, since that's picked by its letters.
 fn pick(word: Str, salt: Int, choices: Int) -> Int {
   var mixed = salt
   for letter in word.bytes { mixed = (mixed * (31 + salt) + letter) % 10_007 }
@@ -31,13 +31,16 @@ fn Roof.outline(self, width: Int) -> Text {
   }
 }
 
-pub view House(word: Str, lit: [Bool]) {
+pub view House(word: Str, lot: Int, lit: [Bool]) {
   width = house_width(word)
-  storeys = 1 + pick(word, 1, 3)
-  eaves = -shop_height - storeys * storey_height - 6
+  floors = 1 + pick(word, 1, 3)
+  eaves = -shop_height - floors * floor_height - 6
   roof = Roof.all[pick(word, 2, Roof.all.size)]
 
-  <g class="house paint-{pick(word, 3, paint_count)}">
+  // Odd and even lots have their own paints, so that every shared wall shows.
+  paint = 2 * pick(word, 3, paint_count / 2) + lot % 2
+
+  <g class="house paint-{paint}">
     <g transform="translate(0 {eaves})">
       if roof is :pitched | :mansard {
         <path class="chimney" d="M{width - 32} 0 v-38 h-2 v-5 h16 v5 h-2 v38 Z"/>
@@ -51,15 +54,15 @@ pub view House(word: Str, lit: [Bool]) {
     <path class="trim" d="M0 {eaves + 1} h{width} M0 {-shop_height} h{width}"/>
     for at, letter in word.upper_ascii().char_list() key at {
       <g transform="translate({wall_width + at * letter_width} 0)">
-        <Windows letter={letter} storeys={storeys} is_lit={lit[at]}/>
+        <Windows letter={letter} floors={floors} is_lit={lit[at]}/>
       </g>
     }
   </g>
 }
 
-view Windows(letter: Char, storeys: Int, is_lit: Bool) {
-  for storey in 0..storeys {
-    sill = -shop_height - storey * storey_height - 8
+view Windows(letter: Char, floors: Int, is_lit: Bool) {
+  for floor in 0..floors {
+    sill = -shop_height - floor * floor_height - 8
     <path class="pane" class.lit={is_lit} d="M8 {sill} v-15 a6 5 0 0 1 12 0 v15 Z"/>
   }
   <rect class="pane shop" class.lit={is_lit} x="1" y="-50" width="26" height="36" rx="3"/>

@@ -58,7 +58,7 @@ view Houses() {
     <g transform="translate({@plan.edges[lot]} 0)">
       if house is some(word) {
         lit = List.filled_by(word.size, letter => game.river.lights(lot, letter, word.size))
-        <House key={word} word={word} lit={lit}/>
+        <House key={word} word={word} lot={lot} lit={lit}/>
       } else {
         <EmptyLot width={@plan.lot_width(lot)} is_open={game.open_lot == lot}/>
       }
