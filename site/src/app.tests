@@ -79,3 +79,18 @@ test "a hint is dropped when the street changes" {
   tab.click("Lot 1: EXTRA")
   expect tab.is_visible("Dowse for a hint") and tab.count(css(".whisper")) == 0
 }
+
+test "the keyboard builds, and keeps its place in the tray" {
+  tab = open_tab("/")
+  tab.press_in("INK", "enter")
+  tab.press("tab")
+  tab.press("space")
+  expect houses(tab) == "EXTRA INK ITEM -" and tab.is_focused("ITEM")
+  tab.press_in("Lot 2: INK", "enter")
+  expect tab.is_focused("Lot 2: empty")
+}
+
+test "random clicks and reloads don't break the page" {
+  set_time_limit(120s)
+  open_tab("/").run_random_steps(60)
+}

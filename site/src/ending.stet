@@ -7,6 +7,7 @@ import ./levels
 pub view Ending() {
   depth = game.river.depth()
   greatest = game.street.puzzle.greatest_depth()
+  following = levels.Number.of(game.number + 1)
 
   <section class="ending" aria-labelledby="ending-title">
     <h3 id="ending-title">"{game.place.river} reaches the harbor!"</h3>
@@ -25,11 +26,15 @@ pub view Ending() {
       }
     </p>
     <div class="row">
-      <button class="ghost" on.click={if is_single(event) { game.start_over() }}>
+      <button
+        class="ghost"
+        autofocus={following is none}
+        on.click={if is_single(event) { game.start_over() }}
+      >
         <Icon name={icons.rotate_ccw}/>
         if depth < greatest { "Dig deeper" } else { "Build it again" }
       </button>
-      if levels.Number.of(game.number + 1) is some(next) {
+      if following is some(next) {
         <button class="primary" autofocus on.click={if is_single(event) { game.visit(next) }}>
           "Next street" <Icon name={icons.arrow_right}/>
         </button>

@@ -3,8 +3,8 @@ import ./dowsing { Hint }
 import ./street { Street }
 import ./wall { Demand, hidden_word }
 
-pub const opening = "Build the words of the tray so that a word hides across every wall, "
-  + "as RAIN hides in EXTRA INK."
+pub const opening =
+  "Choose words to build as houses. Hide a word across every wall, " + "as RAIN hides in EXTRA INK."
 
 pub const crowded = "Every lot is taken. Choose a house to take it down."
 
