@@ -1,4 +1,5 @@
 // Where the water goes. Cellar n lies under the wall between lots n and n + 1.
+import ./puzzle { is_solution }
 import ./street { Street }
 import ./wall { Hidden, fits, hidden_word, length_of }
 
@@ -49,6 +50,13 @@ pub fn River.is_complete(self) -> Bool {
   @reach() == @joins.size
 }
 
+// No player is stuck with a tray that can't be won: building any of its solutions wins.
+pub proof fn a_solution_wins(street: Street, row: [Text]) {
+  require is_solution(row, street.puzzle.tray, street.puzzle.demands)
+  require every lot in 0..row.size { street.lots[lot] == row[lot] }
+  claim River.under(street).is_complete()
+}
+
 // The number of letters in all the hidden words.
 pub fn River.depth(self) -> Int { @joins.sum(length_of) }
 
@@ -65,6 +73,10 @@ pub fn River.in_basement(self, lot: Size) -> Water {
   // The stream never jumps a dry cellar.
   claim if result == :flowing {
     every cellar in 0..lot { @joins[cellar] is not none }
+  }
+
+  claim if result == :still {
+    any cellar in 0..lot { @joins[cellar] is none }
   }
 
   if not @is_joined(lot - 1) and not @is_joined(lot) { return :dry }
