@@ -82,3 +82,19 @@ test "on a phone, the street scrolls under a word that's held at its edge" {
   tab.point_at(css("#scene"), 385.0, 120.0)
   expect comes_into_view(tab, "Lot 4: empty")
 }
+
+test "the plus sign marks the lot that's built on next" {
+  tab = open_tab("/")
+  tab.click("Lot 3: empty")
+  expect tab.count(css(".plus")) == 1
+  expect tab.bounding_box(css(".plus")).overlaps(tab.bounding_box("Lot 3: empty"))
+}
+
+test "a dry cellar shows a drop for a watery word, and a blank for each letter of a length" {
+  tab = open_tab("/")
+  tab.click("Rivers")
+  tab.click("Street 5, The Poddle, still buried")
+  expect tab.texts(css(".demand")) == ["watery", "any word", "6 letters", "watery"]
+  expect tab.count(css(".drop")) == 2
+  expect tab.attribute(css(".blanks"), "d")?.count("h") == 6
+}
