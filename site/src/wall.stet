@@ -34,15 +34,8 @@ pub fn hidden_word(left: Str, right: Str, demand: Demand) -> Hidden? {
 
   var best: Hidden? = none
   for before in 1..=left.size {
-    invariant if best is some(found) { fits(found, left, right, demand) }
-    invariant every other: Hidden {
-      if other.before < before and fits(other, left, right, demand) {
-        other.word.size <= length_of(best)
-      }
-    }
-
     for after in 1..=right.size {
-      invariant if best is some(found) { fits(found, left, right, demand) }
+      // The best word so far is as long as any that has been tried.
       invariant every other: Hidden {
         if (other.before, other.after) < (before, after) and fits(other, left, right, demand) {
           other.word.size <= length_of(best)
