@@ -1,4 +1,4 @@
-import test_tabs { open_tab }
+import test_tabs { css, open_tab }
 import ./helpers { choose, houses }
 
 with test_tabs
@@ -26,4 +26,25 @@ test "the game goes on when nothing can be saved" {
   choose(tab, "INK ITEM PONY")
   tab.click("Next street")
   expect houses(tab) == "MODEL - - -"
+}
+
+test "a street that won its star before the game knew VERGED keeps its houses and the star" {
+  lots = `["edge","dent","easel","verge","niece","dingo","ring"]`
+  save = `{"current":23,"visits":[[23,{"lots":` + lots + `,"best":"deepest"}]]}`
+  tab = open_tab("/")
+  tab.store(:local, "progress", save)
+  tab.reload()
+  expect houses(tab) == "EDGE DENT EASEL VERGE NIECE DINGO RING"
+  expect tab.is_visible("Tanner’s Creek reaches the harbor!")
+  expect tab.texts(css(".depth")) == ["Your river is 33 letters deep. This tray hides one of 34."]
+
+  // A visit saves the street again, and so does starting over.
+  tab.click("Rivers")
+  tab.click("Street 23, Tanner’s Creek, at its deepest")
+  tab.click("Dig deeper")
+  expect houses(tab) == "IDOL - - - - - -"
+  tab.reload()
+  tab.click("Rivers")
+  expect tab.is_visible("Street 23, Tanner’s Creek, at its deepest")
+  expect tab.texts(css(".tally span")) == ["1 of 100 flowing", "1 at full depth"]
 }

@@ -498,9 +498,9 @@ utter
 vacant vague vain vale vales valet valid valley valleys valor value valve valves vamp vamps van
 vandal vane vanes vanish vans vape vapes vapid vapor vary vase vases vast vaster vat vats vault
 vaunt veal veals vector veer veers veg vegan veil veils vein veins veld velvet velvets vendor veneer
-venom venoms vent vented vents venue venues verb verbal verbs verge verges verse verses vert verve
-verves very vessel vest vested vests vet vetch veto vetoed vetoes vets vex vexed vexes via vial
-vials vibe vibes vicar vice vices victor video videos vie vied vies view views vigil vigor vile
+venom venoms vent vented vents venue venues verb verbal verbs verge verged verges verse verses vert
+verve verves very vessel vest vested vests vet vetch veto vetoed vetoes vets vex vexed vexes via
+vial vials vibe vibes vicar vice vices victor video videos vie vied vies view views vigil vigor vile
 viler vilest villa villas vim vine vines vinyl viol viola violas violet violin violins viols viper
 vipers viral virus visa visas vise vises vision visit visor vista vistas vital viva vivid vixen
 vocal vodka vogue voice void voids vole voles volt volts vortex vote voted voter votes vouch vow
