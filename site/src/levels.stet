@@ -3,6 +3,7 @@ import ./charts
 import ./lexicon
 import ./puzzle { Puzzle }
 import ./survey
+import ./wall { Demand }
 
 pub const count = 100
 
@@ -27,10 +28,22 @@ pub fn place(number: Number) -> Place {
   }
 }
 
-// A tray is sorted, so that its order gives nothing away.
 pub fn puzzle_for(number: Number) -> Puzzle {
-  chart =
-    charts.all.get(number - 1) else return survey.new_puzzle(number, 5 + number % 3, 3 + number % 2)
-  tray = lexicon.word_list(chart.words).sorted()
-  Puzzle.of(tray, chart.demands) else panic("every chart has a complete street")
+  claim (result.tray, result.demands) == layout(number)
+
+  (tray, demands) = layout(number)
+  Puzzle.of(tray, demands) else panic("every tray has a complete street")
+}
+
+// Returns a street's tray and its cellars. The tray is sorted, so its order gives nothing away.
+fn layout(number: Number) -> (List<Text>, List<Demand>) {
+  // Players have built on these, so they can't depend on which words the game knows.
+  claim lexicon.is_word never called and lexicon.is_watery never called
+
+  if charts.all.get(number - 1) is some(chart) {
+    return (lexicon.word_list(chart.words).sorted(), chart.demands)
+  }
+
+  puzzle = survey.new_puzzle(number, 5 + number % 3, 3 + number % 2)
+  (puzzle.tray, puzzle.demands)
 }

@@ -18,8 +18,24 @@ pub fn Street.new(puzzle: Puzzle) -> Street {
 
 // Builds what it can of a saved street, which may have been made from another tray.
 pub fn Street.restored(puzzle: Puzzle, saved: [Text?]) -> Street {
+  // A save from this tray and these cellars loses no house, whatever solved them at the time.
+  spec is_same_layout = any earlier: Street {
+    earlier.lots == saved
+      and earlier.puzzle.tray == puzzle.tray
+      and earlier.puzzle.demands == puzzle.demands
+  }
+
+  claim if is_same_layout { result.lots == saved }
+
   var street = Street { puzzle, lots: List.filled(puzzle.lot_count(), none) }
   for lot, house in saved {
+    invariant identical(street.puzzle, puzzle)
+    invariant if is_same_layout {
+      every at in 0..saved.size {
+        street.lots[at] == if at < lot { saved[at] } else { none }
+      }
+    }
+
     if house is some(word) { street.build(word, lot) }
   }
 

@@ -1,0 +1,22 @@
+import ./helpers { spelled }
+
+// The streets that players have built on. Each line has a number, a name, a tray, the cellars, and
+// houses that have won the star. Saves rely on all of these, so a line is never changed.
+const published: Str = embed "golden/streets.txt"
+
+test "every street is as it was published, and keeps the houses and the star that were won on it" {
+  number = each(1..=levels.count)
+  line = published.lines()[number - 1]
+  [_, name, tray, cellars, houses] = line.split_text(" | ").list() else panic("it has five parts")
+
+  var progress = Progress {}
+  progress.record(number, houses.words().list().map(word => some(Text(word))), :deepest)
+  street = progress.street(number)
+  expect levels.place(number).river == name
+  expect street.puzzle.tray.join(" ") == tray
+  expect street.puzzle.demands.map(demand => demand.label()).join(", ") == cellars
+  expect spelled(street) == houses and River.under(street).is_complete()
+
+  progress.record(number, street.lots, Standing.of(street))
+  expect progress.best(number) == :deepest
+}
