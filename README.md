@@ -5,7 +5,7 @@ hides in EXTRA INK. Each hidden word floods two basements, and the aim is one un
 the spring to the harbor.
 
 There are 100 streets. Twelve were laid out by hand and are named for real buried rivers, and the
-rest are made from seeds. The page is HTML and SVG, written in Stet, whose pages are experimental.
+rest are uncharted. The page is HTML and SVG, written in Stet, whose pages are experimental.
 It has been tried only in Chromium.
 
 ## Playing
@@ -28,12 +28,14 @@ It has been tried only in Chromium.
    otherwise lies still. The street is complete when every cellar has a word.
 4. A word of the tray stands on one lot at most.
 5. Every tray contains a complete street. You're given the first house of a deepest one, and may
-   move it.
+   move it. Of two as deep, it comes from the first in alphabetical order.
+6. A street keeps its name, its tray and its cellars when the game learns a word, and you keep your
+   houses and stars. Its tray may gain complete streets, and so a new deepest and a new first house.
 
 A word counts if it's in `site/src/words/known.txt`, which has about 8,400 of three to eight
 letters. That list was written for this game and isn't a full dictionary, so it will refuse some
 real words, mostly long or rare ones. `watery.txt` has the words for water, its places and motions,
-and what lives or floats in it. A change to the lists can change streets 13 to 100.
+and what lives or floats in it.
 
 ## What's proved, and what's tested
 
@@ -66,7 +68,7 @@ Only tested:
 | In site/src | |
 |-|-|
 | `lexicon`, `wall`, `puzzle`, `street`, `river` | The rules |
-| `charts`, `survey`, `levels` | The 100 streets |
+| `charts`, `surveys`, `levels` | The 100 streets |
 | `dowsing`, `narration`, `progress` | Hints, messages and what's saved |
 | `game` | The state, and the moves |
 | `app`, `tray`, `crane`, `ending`, `atlas`, `help` | The views |

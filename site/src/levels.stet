@@ -1,8 +1,8 @@
-// The streets of the game: first the charted ones, and then those that are made up from a seed.
+// The streets of the game: first the charted ones, and then the uncharted.
 import ./charts
 import ./lexicon
 import ./puzzle { Puzzle }
-import ./survey
+import ./surveys
 import ./wall { Demand }
 
 pub const count = 100
@@ -44,6 +44,6 @@ fn layout(number: Number) -> (List<Text>, List<Demand>) {
     return (lexicon.word_list(chart.words).sorted(), chart.demands)
   }
 
-  puzzle = survey.new_puzzle(number, 5 + number % 3, 3 + number % 2)
-  (puzzle.tray, puzzle.demands)
+  survey = surveys.all[number - 1 - charts.all.size]
+  (lexicon.word_list(survey.words).sorted(), survey.demands)
 }

@@ -5,7 +5,6 @@ test "every tray of the game has spare words, and a street that carries the rive
   puzzle = puzzle_for(each(1..=count))
   expect Set.of(puzzle.tray).size == puzzle.tray.size
   expect puzzle.tray.size > puzzle.lot_count()
-  expect puzzle.solutions.size <= 8
 
   // The house that the player is given is left where it stands.
   var street = Street(puzzle)
