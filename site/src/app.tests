@@ -1,5 +1,6 @@
-import test_tabs { css, open_tab }
+import test_tabs { BrowserTab, css, open_tab }
 import ./helpers { choose, houses, message }
+import ./levels
 
 with test_tabs
 
@@ -53,6 +54,46 @@ test "the game says why a cellar is wet or dry" {
     "The cellar between lots 2 and 3 wants any word. KITE runs through INK ITEM.",
     "The cellar between lots 3 and 4 wants any word. It’s dry.",
   ]
+}
+
+// Opens a street, takes down the house that's given, and builds the words from a lot on.
+fn street_with(number: levels.Number, lot: Int, words: Str) -> BrowserTab {
+  tab = open_tab("/")
+  tab.click("Rivers")
+  tab.click("Street {number}, {levels.place(number).river}, still buried")
+  tab.click(css("#lot-0"))
+  if lot > 1 { tab.click("Lot {lot}: empty") }
+  choose(tab, words)
+  tab
+}
+
+test "KINGDOM runs through KING DOMINO, and floods both basements" {
+  tab = street_with(13, 3, "KING DOMINO")
+  expect message(tab) == "KINGDOM runs through KING DOMINO."
+  expect tab.texts(css(".letter.lit")).join("") == "KINGDOM"
+  expect tab.count(css(".basement.still")) == 2 and tab.count(css(".basement.dry")) == 4
+  expect tab.texts(css(".tile")).join(" ")
+    == "ACORN DOMINO EDITOR GATE KING NICKEL RADAR RENTAL ROOM USHER"
+  expect tab.texts(css(".demand")) == ["any word", "any word", "7 letters", "watery", "7 letters"]
+}
+
+test "the longest everyday word that suits the cellar is credited" {
+  (number, lot, words, verdict) = each(
+    (57, 1, "DRAMA KING", "MAKING runs through DRAMA KING."),
+    (7, 1, "LLAMA THREAD", "MATH runs through LLAMA THREAD."),
+    (35, 3, "MEDIC ALLEY", "MEDICAL runs through MEDIC ALLEY."),
+    (35, 6, "MEDIC ALLEY", "CALL runs through MEDIC ALLEY."),
+    (11, 5, "HALO AMULET", "LOAM runs through HALO AMULET."),
+    (11, 1, "HALO AMULET", "LOAM hides in HALO AMULET, but that cellar wants a watery word."),
+  )
+  expect message(street_with(number, lot, words)) == verdict
+}
+
+test "street 23 has a river of 34 letters" {
+  tab = street_with(23, 1, "IDOL DENT EASEL VERGE DINGO RING EDGE")
+  expect tab.is_visible("Tanner’s Creek reaches the harbor!")
+  expect tab.texts(css(".hidden-word")).join(" ") == "OLDEN TEASEL ELVER VERGED GORING RINGED"
+  expect tab.texts(css(".depth")) == ["Your river is 34 letters deep. None in this tray is deeper."]
 }
 
 test "a full street takes no more words" {

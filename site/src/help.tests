@@ -7,6 +7,8 @@ test "the help says which words the river knows" with test_tabs {
     (" Rain ", "Yes, and RAIN is watery."),
     ("train", "Yes, but TRAIN isn’t watery."),
     ("trai", "No, it doesn’t know TRAI."),
+    ("kingdom", "Yes, but KINGDOM isn’t watery."),
+    ("kingdo", "No, it doesn’t know KINGDO."),
   )
   tab.type("Does the river know a word?", typed)
   expect tab.texts(css(".answer")) == [answer]

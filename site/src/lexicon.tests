@@ -10,3 +10,11 @@ test "every watery word is a word" {
 
 expect is_word("train") and not is_word("trai") and not is_word("")
 expect is_watery("rain") and is_watery("eels") and not is_watery("train")
+
+test "the words that players have spotted are known" {
+  spotted = word_list("""
+    armored floral honeyed kingdom kneed loam making math medical oink perm raring restart sentry
+    sledge tailored talented taster teethe tester umpired verged versed
+    """)
+  expect spotted.filter(word => not is_word(word)) == []
+}
