@@ -1,3 +1,6 @@
+import ./levels
+import ./wall { hidden_word, length_of }
+
 test "every word is three to eight lower-case letters" {
   for word in known_words {
     expect 3 <= word.size <= 8 and word.bytes.all(letter => letter is 'a'..='z')
@@ -17,4 +20,50 @@ test "the words that players have spotted are known" {
     sledge tailored talented taster teethe tester umpired verged versed
     """)
   expect spotted.filter(word => not is_word(word)) == []
+}
+
+// Every run of three or more letters that crosses two words of a tray, and that Vim 9.0's English
+// dictionary accepts in lower case. It owes nothing to known.txt. For a new tray, add each run for
+// which Vim's `spellbadword()` finds no fault, with `spelllang=en` and no `spellcapcheck`.
+const spelled_text: Str = embed "golden/spelled.txt"
+
+// Of those, the names, abbreviations and coarse words must not count.
+const barred_text: Str = embed "golden/barred.txt"
+
+// The rare words, dialect and slang needn't count.
+const rare_text: Str = embed "golden/rare.txt"
+
+const excused = Set.of(word_list(barred_text) + word_list(rare_text))
+const everyday = Set.of(word_list(spelled_text).filter(word => not excused.has(word)))
+
+fn runs_across(left: Str, right: Str) -> List<Text> {
+  var runs = List<Text>()
+  for start in 0..left.size {
+    for end in 1..=right.size { runs.push(left[start..] + right[..end]) }
+  }
+
+  runs
+}
+
+test "every everyday word across two words of a tray counts, and none loses to a shorter one" {
+  var met = Set<Text>(), missed = Set<Text>()
+  for number in 1..=levels.count {
+    tray = levels.puzzle_for(number).tray
+    for left in tray {
+      for right in tray.filter(other => other != left) {
+        credited = length_of(hidden_word(left, right, :anything))
+        for word in runs_across(left, right).filter(letters => everyday.has(letters)) {
+          met.add(word)
+          if not is_word(word) or credited < word.size { missed.add(word) }
+        }
+      }
+    }
+  }
+
+  expect missed == Set<Text>()
+  expect met == everyday
+}
+
+test "names, abbreviations and coarse words stay out" {
+  expect word_list(barred_text).filter(word => is_word(word)) == []
 }
