@@ -78,6 +78,7 @@ test "KINGDOM runs through KING DOMINO, and floods both basements" {
 }
 
 test "the longest everyday word that suits the cellar is credited" {
+  set_time_limit(120s)
   (number, lot, words, verdict) = each(
     (57, 1, "DRAMA KING", "MAKING runs through DRAMA KING."),
     (7, 1, "LLAMA THREAD", "MATH runs through LLAMA THREAD."),

@@ -14,6 +14,9 @@ test "every watery word is a word" {
 expect is_word("train") and not is_word("trai") and not is_word("")
 expect is_watery("rain") and is_watery("eels") and not is_watery("train")
 
+// A gar is a fish, and a yardarm is part of a ship, as a mast is.
+expect is_watery("gar") and is_watery("yardarm") and not is_watery("loam")
+
 test "the words that players have spotted are known" {
   spotted = word_list("""
     armored floral honeyed kingdom kneed loam making math medical oink perm raring restart sentry
@@ -63,6 +66,9 @@ test "every everyday word across two words of a tray counts, and none loses to a
   expect missed == Set<Text>()
   expect met == everyday
 }
+
+// These hide in the trays too, but that dictionary lacks them.
+expect word_list("dal dhal medaled neato nickeled roti teether umm").all(word => is_word(word))
 
 test "names, abbreviations and coarse words stay out" {
   expect word_list(barred_text).filter(word => is_word(word)) == []

@@ -8,7 +8,7 @@ dips ditch dive dived diver dives dock docks dory douse dowse drain drains drank
 drink drip drips drizzle drool drop drops drown duck ducks dunk dunks dyke dykes ebb ebbed ebbs eddy
 eel eels eft egret eider elver elvers estuary ewer ewers fathom fen fens ferry fin fins fish fisher
 fishy fjord fleet float floe floes flood flow flows fluid flume flush foam foams foamy fog foggy
-fogs ford fords fountain frog frogs frost froth geyser gill gills glacier grebe gulf gulfs gull
+fogs ford fords fountain frog frogs frost froth gar geyser gill gills glacier grebe gulf gulfs gull
 gulls gully gulp gulps guppy gurgle gush gutter hail hails harbor heron herring hose hosed hoses
 hull hulls humid hydro ice iceberg iced ices icicle icing icy inlet island isle isles islet jet jets
 jetty kayak keel keels kelp kelps ketch ketches koi krill lagoon lake lakes leach leak leaks leaky
@@ -28,4 +28,4 @@ swans sweat swell swim swims swum tap taps tarn tarns teal teals tear tears tear
 thaws tidal tide tided tides tiding torrent trawl trickle trout tsunami tub tubs tuna tunas vapor
 wade waded wader wades wadi wadis wake wakes walrus wash washer water watery wave waved waves wavy
 weep weeps weir weirs well welled wells wept wet wetly wets wetter wettest whale wharf whelk yacht
-yawl yawls
+yardarm yawl yawls
