@@ -32,10 +32,23 @@ It has been tried only in Chromium.
 6. A street keeps its name, its tray and its cellars when the game learns a word, and you keep your
    houses and stars. Its tray may gain complete streets, and so a new deepest and a new first house.
 
-A word counts if it's in `site/src/words/known.txt`, which has about 8,400 of three to eight
-letters. That list was written for this game and isn't a full dictionary, so it will refuse some
-real words, mostly long or rare ones. `watery.txt` has the words for water, its places and motions,
-and what lives or floats in it.
+## The words
+
+A word counts if it's in `site/src/words/known.txt`, which has about 8,600 of three to eight
+letters. `watery.txt` has the words for water, its places and motions, and what lives or floats in
+it. To teach the game a word, add it there.
+
+An everyday word that hides across two words of a tray should count, with its ordinary endings.
+Names, abbreviations and coarse words stay out, though a short form that's said as a word, such as
+MATH, may count. This is how far that was checked:
+
+- Every run of three or more letters across two words of any of the 100 trays, in either order, was
+  put to Vim's English spelling dictionary, which accepted 1,766.
+- All of those count, but for 101 names, abbreviations and coarse words, and 179 that were judged
+  by hand to be rare, dialect or slang. The lists are in `site/src/golden`, and a test holds the
+  game to them.
+- Eight words that the dictionary lacks were found by hand, such as MEDALED. There may be more.
+- Words that hide in no tray weren't checked, so **How to play** may not know even a common one.
 
 ## What's proved, and what's tested
 
@@ -48,12 +61,17 @@ Proved, for all words and streets:
 - A street holds only words of its tray, and none twice. Building a word changes only the lot that
   it goes to and the one that it came from.
 - Every puzzle has a solution, and a street built that way is complete. This holds because each tray
-  is checked as it's made, and refused otherwise. That all 100 streets get a tray is tested.
+  is checked as it's opened, and refused otherwise. That all 100 trays pass is tested.
+- A street's tray and cellars are chosen without asking whether any word is known or watery.
+- Rebuilding a saved street on the same tray and cellars puts every house back on its lot.
 - Recording a move never lowers a river's best result, or changes another river's record.
 
 Only tested:
 
 - Reading the word lists, what each demand accepts, and how a tie is broken.
+- Which words count, as above.
+- That each street has the name, tray and cellars that it was published with, and that the houses
+  which first won its star still complete it.
 - A river's depth, and that the search finds every complete street, and so the deepest.
 - That following the hints completes a street.
 - All that the page shows and does: lit letters, water, messages, dragging, the keyboard, a phone's
