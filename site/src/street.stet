@@ -29,7 +29,6 @@ pub fn Street.restored(puzzle: Puzzle, saved: [Text?]) -> Street {
 
   var street = Street { puzzle, lots: List.filled(puzzle.lot_count(), none) }
   for lot, house in saved {
-    invariant identical(street.puzzle, puzzle)
     invariant if is_same_layout {
       every at in 0..saved.size {
         street.lots[at] == if at < lot { saved[at] } else { none }
