@@ -5,9 +5,10 @@ import ./levels
 import ./narration
 import ./progress { Progress, Standing }
 import ./river { River }
+import ./salvage { read_save }
 import ./street { Street }
 
-live saved = storage.slot("progress", Progress {})
+live saved = storage.slot("progress", Progress {}, from_text: read_save)
 pub live progress = @saved.value
 
 pub var number: levels.Number = @progress.current

@@ -20,6 +20,33 @@ test "a save that can't be read starts the game afresh" {
   expect houses(tab) == "EXTRA - - -"
 }
 
+test "a save whose current street is 101 keeps its star, before and after the next move" {
+  save = `{"current":101,"visits":[[23,{"lots":["idol",null,"easel"],"best":"deepest"}]]}`
+  tab = open_tab("/")
+  tab.store(:local, "progress", save)
+  tab.reload()
+  tab.click("Rivers")
+  expect tab.texts(css(".tally span")) == ["1 of 100 flowing", "1 at full depth"]
+  tab.press("escape")
+  choose(tab, "INK")
+  expect tab.stored(:local, "progress.replaced") == save
+
+  tab.reload()
+  expect houses(tab) == "EXTRA INK - -"
+  tab.click("Rivers")
+  tab.click("Street 23, Tanner’s Creek, at its deepest")
+  expect houses(tab) == "IDOL - EASEL - - - -"
+}
+
+test "a street whose saved houses can't be read starts afresh, and keeps its star" {
+  tab = open_tab("/")
+  tab.store(:local, "progress", `{"current":23,"visits":[[23,{"lots":7,"best":"deepest"}],[2,{"lo`)
+  tab.reload()
+  expect houses(tab) == "IDOL - - - - - -"
+  tab.click("Rivers")
+  expect tab.is_visible("Street 23, Tanner’s Creek, at its deepest")
+}
+
 test "the game goes on when nothing can be saved" {
   tab = open_tab("/")
   tab.set_storage_full(true)

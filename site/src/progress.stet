@@ -30,15 +30,20 @@ pub fn Progress.record(edit self, number: Number, lots: [Text?], standing: Stand
   claim Int(@best(number)) == max(Int(standing), Int(old @best(number)))
   claim every other, visit in old @visits { other == number or @visits.get(other) == visit }
 
-  best = if Int(standing) > Int(@best(number)) { standing } else { @best(number) }
-  @visits[number] = Visit { lots, best }
+  @keep(number, lots, standing)
   @current = number
 }
 
-// Returns a street as the player left it.
+// Replaces a street's houses, and keeps the better of its two standings.
+pub fn Progress.keep(edit self, number: Int, lots: [Text?], standing: Standing) {
+  best = if Int(standing) > Int(@best(number)) { standing } else { @best(number) }
+  @visits[number] = Visit { lots, best }
+}
+
+// Returns a street as the player left it. It starts afresh if the save has lost its lots.
 pub fn Progress.street(self, number: Number) -> Street {
   puzzle = levels.puzzle_for(number)
-  if @visits.get(number) is some(visit) {
+  if @visits.get(number) is some(visit) and not visit.lots.is_empty() {
     Street.restored(puzzle, visit.lots)
   } else {
     Street(puzzle)

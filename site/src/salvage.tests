@@ -1,0 +1,60 @@
+const sound = `{"current":23,"visits":[[2,{"lots":["model",null,"veto"],"best":"flowing"}],`
+  + `[23,{"lots":["idol","dent"],"best":"deepest"}]]}`
+
+// Spells out what's read: the current street, and then each street's houses and best standing.
+fn kept(text: Str) -> Text {
+  progress = read_save(text) else return "nothing"
+  visits = progress.visits.map((number, visit) => {
+    "; {number} [{visit.lots.map(house => house else "-").join(" ")}] {visit.best.name}"
+  })
+
+  "{progress.current}{visits.join("")}"
+}
+
+expect kept(sound) == "23; 2 [model - veto] flowing; 23 [idol dent] deepest"
+
+test "a bad part of a save loses that part alone" {
+  bad = each("0", "101", "-1", "2.5", "1e999", "true", "null", "[]", `{"a":1,"a":2}`)
+  (part, left) = each(
+    (`"model"`, "2 [- - veto] flowing; "),
+    (`["model",null,"veto"]`, "2 [] flowing; "),
+    (`"flowing"`, "2 [model - veto] buried; "),
+    (`{"lots":["model",null,"veto"],"best":"flowing"}`, "2 [] buried; "),
+    (`[2,{"lots":["model",null,"veto"],"best":"flowing"}]`, ""),
+  )
+  expect kept(sound.replace(part, bad)) == "23; {left}23 [idol dent] deepest"
+}
+
+test "a bad current street opens the first, and loses no other" {
+  bad = each("0", "101", "2.5", "99999999999999999999", `"23"`, "null", "[]")
+  expect kept(sound.replace(":23,", ":{bad},"))
+    == "1; 2 [model - veto] flowing; 23 [idol dent] deepest"
+}
+
+test "a later version's street is kept" {
+  expect kept(sound.replace("23", "101")) == "1; 2 [model - veto] flowing; 101 [idol dent] deepest"
+}
+
+test "an unknown standing, a missing field or a bad number spares the rest" {
+  expect kept(sound.replace("flowing", "flooded"))
+    == "23; 2 [model - veto] buried; 23 [idol dent] deepest"
+  expect kept(sound.replace(`"lots":["idol","dent"],`, ""))
+    == "23; 2 [model - veto] flowing; 23 [] deepest"
+  expect kept(sound.replace("[2,", `["two",`)) == "23; 23 [idol dent] deepest"
+}
+
+test "a street that's saved twice has its later houses and its better standing" {
+  twice = sound.replace("]]}", `],[23,{"lots":["edge"],"best":"buried"}]]}`)
+  expect kept(twice) == "23; 2 [model - veto] flowing; 23 [edge] deepest"
+}
+
+test "a save that's cut short keeps the streets before the cut" {
+  second = sound.find_bytes(",[23") else panic("it has a second street")
+  for end in second..sound.size {
+    expect kept(sound[..end]).starts_with("23; 2 [model - veto] flowing")
+  }
+}
+
+test "text that isn't a save gives nothing" {
+  expect kept(each("", "nonsense", "[]", "23", "null")) == "nothing"
+}
