@@ -6,8 +6,8 @@ import ./levels { Number }
 import ./sheet { Sheet }
 
 pub view Atlas(on.close) {
-  live freed = game.progress.visits.count((_, visit) => visit.best != :buried)
-  live deepest = game.progress.visits.count((_, visit) => visit.best == :deepest)
+  live freed = game.progress.count_at_least(:flowing)
+  live deepest = game.progress.count_at_least(:deepest)
 
   <Sheet title="Lost rivers" on.close={on.close()}>
     <p class="tally">

@@ -29,6 +29,14 @@ test "a river keeps its best standing when its street is taken down" {
   expect tab.is_visible("Street 2, The Fleet, flowing")
 }
 
+test "a saved street that the game doesn't have isn't counted" {
+  visits = [0, 1, 100, 101].map(number => "[{number}," + `{"lots":[],"best":"deepest"}]`)
+  tab = open_tab("/")
+  tab.store(:local, "progress", `{"visits":[` + visits.join(",") + `]}`)
+  tab.click("Rivers")
+  expect tab.texts(css(".tally span")) == ["2 of 100 flowing", "2 at full depth"]
+}
+
 test "one tab doesn't undo another's win" {
   first = open_tab("/")
   second = open_tab("/")

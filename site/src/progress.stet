@@ -26,6 +26,12 @@ pub fn Standing.of(street: Street) -> Standing {
 
 pub fn Progress.best(self, number: Int) -> Standing { @visits.get(number)?.best else :buried }
 
+// Counts the streets that have done this well. A save may have others, which aren't in the game.
+pub fn Progress.count_at_least(self, standing: Standing) -> Int {
+  numbers = List.filled_by(levels.count, at => at + 1)
+  numbers.count(number => Int(@best(number)) >= Int(standing))
+}
+
 pub fn Progress.record(edit self, number: Number, lots: [Text?], standing: Standing) {
   claim Int(@best(number)) == max(Int(standing), Int(old @best(number)))
   claim every other, visit in old @visits { other == number or @visits.get(other) == visit }
