@@ -5,6 +5,10 @@ import ./lexicon
 pub type Demand = anything | length(letters: Int) | watery
 
 pub fn Demand.accepts(self, word: Str) -> Bool {
+  claim if self == :anything { result }
+  claim if self is :length(letters) { result == (word.size == letters) }
+  claim if self == :watery { result == lexicon.watery_words.has(word) }
+
   match self {
     :anything => true
     :length(letters) => word.size == letters
@@ -32,13 +36,22 @@ pub fn hidden_word(left: Str, right: Str, demand: Demand) -> Hidden? {
     if fits(other, left, right, demand) { 0 < other.word.size <= length_of(result) }
   }
 
+  // Of two as long, the one that starts further left wins.
+  claim every other: Hidden {
+    if fits(other, left, right, demand) and result is some(found) {
+      other.word.size < found.word.size or other.before <= found.before
+    }
+  }
+
   var best: Hidden? = none
   for before in 1..=left.size {
     for after in 1..=right.size {
-      // The best word so far is as long as any that has been tried.
+      invariant if best is some(found) { found.before <= before }
+
+      // The best word so far is as good as any that has been tried.
       invariant every other: Hidden {
         if (other.before, other.after) < (before, after) and fits(other, left, right, demand) {
-          other.word.size <= length_of(best)
+          best is some(found) and (other.word.size, other.before) <= (found.word.size, found.before)
         }
       }
 

@@ -29,6 +29,12 @@ expect credited("memo", "athlete", :anything) == "moat"
 const samples: List<Text> = ["extra", "ink", "paste", "amber", "art", "era", "stone", "eel", "tree"]
 const demands: List<Demand> = [:anything, :watery, :length(3), :length(4), :length(5)]
 
+fn suits(word: Str, demand: Demand) -> Bool {
+  demand == :anything
+    or demand == :length(word.size)
+    or (demand == :watery and lexicon.watery_words.has(word))
+}
+
 // This model works from the other end: it looks for each word of the lexicon in the joined houses.
 test "it agrees with a search of the whole lexicon" {
   left = samples[each(0..samples.size)]
@@ -47,7 +53,7 @@ test "it agrees with a search of the whole lexicon" {
 
     crossing.sort_by(((start, word)) => (-word.size, start))
     for demand in demands {
-      best = crossing.first_where(((_, word)) => demand.accepts(word))
+      best = crossing.first_where(((_, word)) => suits(word, demand))
       expect credited(left, right, demand) == (best?.1 else "nothing")
     }
   }
