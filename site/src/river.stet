@@ -15,10 +15,13 @@ pub fn River.under(street: Street) -> River {
     (result.joins[cellar] is not none) == (any hidden: Hidden { crosses(hidden, street, cellar) })
   }
 
+  // The longest word is credited, and of two as long, the one that starts further left.
   claim every cellar in 0..result.joins.size {
     if result.joins[cellar] is some(credited) {
       crosses(credited, street, cellar) and every other: Hidden {
-        if crosses(other, street, cellar) { other.word.size <= credited.word.size }
+        if crosses(other, street, cellar) {
+          (other.word.size, other.before) <= (credited.word.size, credited.before)
+        }
       }
     }
   }
@@ -61,6 +64,12 @@ pub proof fn a_solution_wins(street: Street, row: [Text]) {
 pub fn River.depth(self) -> Int { @joins.sum(length_of) }
 
 pub fn River.in_cellar(self, cellar: Int) -> Water {
+  // A cellar with a word holds water, which flows unless there's a dry one nearer the spring.
+  claim (result != :dry) == (@joins.get(cellar) is some(some(_)))
+  claim if result != :dry {
+    (result == :flowing) == (every earlier in 0..cellar { @joins[earlier] is not none })
+  }
+
   if not @is_joined(cellar) { :dry } else if cellar < @reach() { :flowing } else { :still }
 }
 
@@ -92,4 +101,23 @@ pub fn River.lights(self, lot: Int, letter: Int, letter_count: Int) -> Bool {
   from_left = if @joins.get(lot - 1) is some(some(hidden)) { hidden.after } else { 0 }
   from_right = if @joins.get(lot) is some(some(hidden)) { hidden.before } else { 0 }
   letter < from_left or letter >= letter_count - from_right
+}
+
+// A letter is lit just when a credited word covers it, reading across either wall of its house.
+pub proof fn hidden_letters_are_lit(street: Street, lot: Int, house: Str, letter: Int) {
+  require 0 <= lot < street.lots.size and street.lots[lot] == house and 0 <= letter < house.size
+  claim River.under(street).lights(lot, letter, house.size)
+    == (covers(street, lot, letter)
+      or (street.lots.get(lot - 1) is some(some(left))
+        and covers(street, lot - 1, left.size + letter)))
+}
+
+// Whether a cellar's word covers a place in its two houses, when they're written with no gap.
+spec fn covers(street: Street, cellar: Int, place: Int) -> Bool {
+  some(some(hidden)) = River.under(street).joins.get(cellar) else return false
+  left = street.lots[cellar] else return false
+  right = street.lots[cellar + 1] else return false
+  start = left.size - hidden.before
+  end = start + hidden.word.size
+  start <= place < end and (left.bytes + right.bytes)[start..end] == hidden.word.bytes
 }
