@@ -36,7 +36,7 @@ pub fn puzzle_for(number: Number) -> Puzzle {
 }
 
 // Returns a street's tray and its cellars. The tray is sorted, so its order gives nothing away.
-fn layout(number: Number) -> (List<Text>, List<Demand>) {
+pub fn layout(number: Number) -> (List<Text>, List<Demand>) {
   // Players have built on these, so they can't depend on which words the game knows.
   claim lexicon.is_word never called and lexicon.is_watery never called
 

@@ -34,7 +34,10 @@ pub fn Progress.count_at_least(self, standing: Standing) -> Int {
 
 pub fn Progress.record(edit self, number: Number, lots: [Text?], standing: Standing) {
   claim Int(@best(number)) == max(Int(standing), Int(old @best(number)))
-  claim every other, visit in old @visits { other == number or @visits.get(other) == visit }
+  claim @current == number and @visits.get(number) is some(visit) and visit.lots == lots
+  claim every other: Int {
+    other == number or @visits.get(other) == (old @visits).get(other)
+  }
 
   @keep(number, lots, standing)
   @current = number
@@ -48,6 +51,14 @@ pub fn Progress.keep(edit self, number: Int, lots: [Text?], standing: Standing) 
 
 // Returns a street as the player left it. It starts afresh if the save has lost its lots.
 pub fn Progress.street(self, number: Number) -> Street {
+  claim (result.puzzle.tray, result.puzzle.demands) == levels.layout(number)
+  claim every earlier: Street {
+    is_same_layout = (earlier.puzzle.tray, earlier.puzzle.demands) == levels.layout(number)
+    if is_same_layout and @visits.get(number) is some(visit) and visit.lots == earlier.lots {
+      result.lots == earlier.lots
+    }
+  }
+
   puzzle = levels.puzzle_for(number)
   if @visits.get(number) is some(visit) and not visit.lots.is_empty() {
     Street.restored(puzzle, visit.lots)

@@ -13,6 +13,9 @@ pub type Street { pub readonly puzzle: Puzzle, pub readonly lots: List<Text?> }
 
 // A street starts with its first house built, to give the player something to work from.
 pub fn Street.new(puzzle: Puzzle) -> Street {
+  claim identical(result.puzzle, puzzle) and result.lots[0] == puzzle.solutions[0][0]
+  claim every lot in 1..result.lots.size { result.lots[lot] is none }
+
   Street.restored(puzzle, [some(puzzle.solutions[0][0])])
 }
 
@@ -26,6 +29,7 @@ pub fn Street.restored(puzzle: Puzzle, saved: [Text?]) -> Street {
   }
 
   claim if is_same_layout { result.lots == saved }
+  claim identical(result.puzzle, puzzle)
 
   var street = Street { puzzle, lots: List.filled(puzzle.lot_count(), none) }
   for lot, house in saved {
@@ -61,6 +65,11 @@ pub fn Street.build(edit self, word: Text, lot: Int) {
 
 pub fn Street.take_down(edit self, lot: Int) {
   require 0 <= lot < @lots.size
+  claim identical(@puzzle, old @puzzle) and @lots[lot] is none
+  claim every other in 0..@lots.size { other == lot or @lots[other] == (old @lots)[other] }
+
+  // Its word is back in the tray.
+  claim if (old @lots)[lot] is some(word) { @lot_of(word) is none }
 
   @lots[lot] = none
 }
@@ -68,6 +77,9 @@ pub fn Street.take_down(edit self, lot: Int) {
 // Returns the first empty lot from this one on, going round to the spring if need be.
 pub fn Street.next_empty(self, from: Int) -> Int? {
   claim if result is some(lot) { @lots[lot] is none } else { @lots.all(it => it is not none) }
+  claim every other, house in @lots {
+    if house is none and result is some(lot) { (lot < from, lot) <= (other < from, other) }
+  }
 
   for lot, house in @lots {
     if lot >= from and house is none { return lot }
