@@ -17,6 +17,7 @@ pub type Puzzle {
   claim every row: Row {
     if is_solution(row, @tray, @demands) { @solutions.has(row) }
   }
+  claim every row in @solutions { is_in_order(@solutions[0], row, @demands) }
 
 // Returns none unless the tray contains a complete street.
 pub fn Puzzle.of(tray: [Text], demands: [Demand]) -> Puzzle? {
@@ -25,7 +26,7 @@ pub fn Puzzle.of(tray: [Text], demands: [Demand]) -> Puzzle? {
     every row: Row { not is_solution(row, tray, demands) }
   }
 
-  solutions = search(tray, demands).sorted_by(row => -depth(row, demands))
+  solutions = deepest_first(search(tray, demands), demands)
   if solutions.is_empty() or demands.is_empty() { return none }
   Puzzle { tray, demands, solutions }
 }
@@ -33,7 +34,17 @@ pub fn Puzzle.of(tray: [Text], demands: [Demand]) -> Puzzle? {
 pub fn Puzzle.lot_count(self) -> Int { @demands.size + 1 }
 
 // The most hidden letters that a complete street can have.
-pub fn Puzzle.greatest_depth(self) -> Int { depth(@solutions[0], @demands) }
+pub fn Puzzle.greatest_depth(self) -> Int {
+  claim any row: Row {
+    is_solution(row, @tray, @demands) and depth_of(row, @demands) == result
+  }
+
+  claim every row: Row {
+    if is_solution(row, @tray, @demands) { depth_of(row, @demands) <= result }
+  }
+
+  depth(@solutions[0], @demands)
+}
 
 // A complete street has a house on every lot, and a hidden word in every cellar.
 pub spec fn is_solution(row: [Text], tray: [Text], demands: [Demand]) -> Bool {
@@ -54,13 +65,43 @@ spec fn can_join(left: Str, right: Str, demand: Demand) -> Bool {
   any hidden: Hidden { fits(hidden, left, right, demand) }
 }
 
+// A street is as deep as its credited words have letters.
+pub spec fn depth_of(row: [Text], demands: [Demand]) -> Int {
+  range_list(0, demands.size).sum(at => credited_letters(row, demands, at))
+}
+
+pub spec fn credited_letters(row: [Text], demands: [Demand], at: Int) -> Int {
+  if not 0 <= at < min(demands.size, row.size - 1) { return 0 }
+  hidden_word(row[at], row[at + 1], demands[at])?.word.size else 0
+}
+
 fn depth(row: [Text], demands: [Demand]) -> Int {
+  claim result == depth_of(row, demands)
+
   var letters = 0
   for at, demand in demands {
+    invariant letters == range_list(0, at).sum(done => credited_letters(row, demands, done))
+
     letters += length_of(hidden_word(row[at], row[at + 1], demand))
   }
 
   letters
+}
+
+// The deeper street comes first, and of two as deep, the first in alphabetical order.
+spec fn is_in_order(first: [Text], second: [Text], demands: [Demand]) -> Bool {
+  lead = depth_of(first, demands) - depth_of(second, demands)
+  lead > 0 or (lead == 0 and first <= second)
+}
+
+fn deepest_first(rows: [Row], demands: [Demand]) -> List<Row> {
+  claim every row: Row { result.has(row) == rows.has(row) }
+  claim every row in result { is_in_order(result[0], row, demands) }
+
+  ranked = rows.map(row => (-depth(row, demands), row)).sorted()
+  prove every pair in ranked { pair.0 == -depth_of(pair.1, demands) }
+  prove every pair in ranked { ranked[0] <= pair }
+  ranked.map(((_, row)) => row)
 }
 
 // Lengthens every unbroken row by one house for each cellar.

@@ -1,5 +1,5 @@
 // Where the water goes. Cellar n lies under the wall between lots n and n + 1.
-import ./puzzle { is_solution }
+import ./puzzle { Row, credited_letters, depth_of, is_solution }
 import ./street { Street }
 import ./wall { Hidden, fits, hidden_word, length_of }
 
@@ -56,12 +56,27 @@ pub fn River.is_complete(self) -> Bool {
 // No player is stuck with a tray that can't be won: building any of its solutions wins.
 pub proof fn a_solution_wins(street: Street, row: [Text]) {
   require is_solution(row, street.puzzle.tray, street.puzzle.demands)
-  require every lot in 0..row.size { street.lots[lot] == row[lot] }
+  require street.is_built_as(row)
   claim River.under(street).is_complete()
+}
+
+pub proof fn only_a_solution_wins(street: Street) {
+  require River.under(street).is_complete()
+  claim any row in street.puzzle.solutions { street.is_built_as(row) }
+
+  row = street.lots.map(house => house else "")
+  prove street.is_built_as(row)
+  prove is_solution(row, street.puzzle.tray, street.puzzle.demands)
 }
 
 // The number of letters in all the hidden words.
 pub fn River.depth(self) -> Int { @joins.sum(length_of) }
+
+// The river under a street is as deep as the search reckons that street to be.
+pub proof fn depths_agree(street: Street, row: [Text]) {
+  require street.is_built_as(row)
+  claim River.under(street).depth() == depth_of(row, street.puzzle.demands)
+}
 
 pub fn River.in_cellar(self, cellar: Int) -> Water {
   // A cellar with a word holds water, which flows unless there's a dry one nearer the spring.

@@ -45,6 +45,11 @@ pub fn Street.restored(puzzle: Puzzle, saved: [Text?]) -> Street {
   street
 }
 
+// Every lot has a house, and they're the words of this row.
+pub spec fn Street.is_built_as(self, row: [Text]) -> Bool {
+  row.size == @lots.size and every lot in 0..row.size { @lots[lot] == row[lot] }
+}
+
 pub fn Street.lot_of(self, word: Str) -> Int? { @lots.find_where(house => house == word) }
 
 // Puts a word on a lot. A house that was there goes to where the word came from, which is another
