@@ -7,6 +7,7 @@ import ./levels
 pub view Ending() {
   depth = game.river.depth()
   greatest = game.street.puzzle.greatest_depth()
+  can_go_deeper = game.standing != :deepest
   following = levels.Number.of(game.number + 1)
 
   <section class="ending" aria-labelledby="ending-title">
@@ -19,7 +20,7 @@ pub view Ending() {
     </div>
     <p class="depth">
       "Your river is {depth} letters deep. "
-      if depth < greatest {
+      if can_go_deeper {
         "This tray hides one of {greatest}."
       } else {
         "None in this tray is deeper."
@@ -32,7 +33,7 @@ pub view Ending() {
         on.click={if is_single(event) { game.start_over() }}
       >
         <Icon name={icons.rotate_ccw}/>
-        if depth < greatest { "Dig deeper" } else { "Build it again" }
+        if can_go_deeper { "Dig deeper" } else { "Build it again" }
       </button>
       if following is some(next) {
         <button class="primary" autofocus on.click={if is_single(event) { game.visit(next) }}>

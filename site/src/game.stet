@@ -21,6 +21,7 @@ var cursor = 0
 
 pub live place = levels.place(@number)
 pub live river = River.under(@street)
+pub live standing = Standing.of(@street)
 pub live open_lot = @street.next_empty(@cursor)
 
 // Builds a word of the tray on the open lot, or takes it back if it's built already.
@@ -71,10 +72,9 @@ fn finish_move(lot: Int, news: Str) {
   @cursor = lot
   @message = news
   @hint = none
-  save(@number, @street)
+  save(@number, @street, @standing)
 }
 
-fn save(current: levels.Number, built: Street) {
-  standing = Standing.of(built)
-  @saved.change(it => it.record(current, built.lots, standing))
+fn save(current: levels.Number, built: Street, earned: Standing) {
+  @saved.change(it => it.record(current, built.lots, earned))
 }

@@ -1,7 +1,8 @@
 // What the browser remembers between visits.
 import json { Json }
 import ./levels { Number }
-import ./river { River }
+import ./puzzle { Row, depth_of, is_solution }
+import ./river { River, a_solution_wins, depths_agree, only_a_solution_wins }
 import ./street { Street }
 
 // These are in order from worst to best.
@@ -19,9 +20,39 @@ Visit is Json
 Progress is Json
 
 pub fn Standing.of(street: Street) -> Standing {
+  claim (result != :buried) == River.under(street).is_complete()
+
   river = River.under(street)
   if not river.is_complete() { return :buried }
   if river.depth() < street.puzzle.greatest_depth() { :flowing } else { :deepest }
+}
+
+// A complete street earns the star just when its tray has none that's deeper.
+pub proof fn the_deepest_earn_a_star(street: Street, row: Row) {
+  require street.is_built_as(row) and is_solution(row, street.puzzle.tray, street.puzzle.demands)
+
+  spec demands = street.puzzle.demands
+  claim (Standing.of(street) == :deepest) == (every other: Row {
+    if is_solution(other, street.puzzle.tray, demands) {
+      depth_of(other, demands) <= depth_of(row, demands)
+    }
+  })
+
+  a_solution_wins(street, row)
+  depths_agree(street, row)
+}
+
+// A player who's told that none is deeper can never build one that is.
+pub proof fn no_river_beats_a_star(starred: Street, other: Street) {
+  require Standing.of(starred) == :deepest and River.under(other).is_complete()
+  require other.puzzle.tray == starred.puzzle.tray
+    and other.puzzle.demands == starred.puzzle.demands
+  claim River.under(other).depth() <= River.under(starred).depth()
+
+  only_a_solution_wins(other)
+  if other.puzzle.solutions.first_where(row => other.is_built_as(row)) is some(built) {
+    depths_agree(other, built)
+  }
 }
 
 pub fn Progress.best(self, number: Int) -> Standing { @visits.get(number)?.best else :buried }
