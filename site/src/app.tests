@@ -115,6 +115,17 @@ test "a hint clears the lot and gives the hidden word, and then builds the house
   expect houses(tab) == "EXTRA INK ITEM -" and tab.count(css(".whisper")) == 0
 }
 
+test "the hints finish a long street whose houses are all one lot too far along" {
+  tab = street_with(23, 2, "IDOL DENT EASEL VERGE DINGO RING")
+  for _ in 0..7 {
+    if tab.count(css(".ending")) == 1 { break }
+    tab.click("Dowse for a hint")
+    tab.click("Build it for me")
+  }
+
+  expect tab.is_visible("Tanner’s Creek reaches the harbor!")
+}
+
 test "a hint is dropped when the street changes" {
   tab = open_tab("/")
   tab.click("Dowse for a hint")

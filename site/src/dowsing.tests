@@ -1,5 +1,6 @@
+import random
 import ./helpers { sample_puzzle, street_of }
-import ./river { River }
+import ./levels
 
 test "a hint keeps what the player has built" {
   expect dowse(street_of("opera - - -"))
@@ -22,4 +23,20 @@ test "following the hints completes any street" (picks: (u8, u8, u8, u8)) {
   }
 
   expect River.under(street).is_complete()
+}
+
+test "the hints complete every street of the game, whether it's new, empty or jumbled" {
+  number = each(1..=levels.count)
+  puzzle = levels.puzzle_for(number)
+  var starts: List<Street> = [Street(puzzle), Street.restored(puzzle, [])]
+  var houses = puzzle.tray.map(word => some(word)) + [none], shuffler = random.new(u64(number))
+  for _ in 0..10 {
+    shuffler.shuffle(edit houses)
+    starts.push(Street.restored(puzzle, houses))
+  }
+
+  for edit street in starts {
+    follow_hints(edit street)
+    expect River.under(street).is_complete() and dowse(street) is none
+  }
 }
