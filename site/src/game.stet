@@ -8,7 +8,7 @@ import ./river { River }
 import ./salvage { read_save }
 import ./street { Street }
 
-live saved = storage.slot("progress", Progress {}, from_text: read_save)
+live saved = storage.slot("progress", Progress(), from_text: read_save)
 pub live progress = @saved.value
 
 pub var number: levels.Number = @progress.current

@@ -13,6 +13,57 @@ test "a reload comes back to the same street, as it was left" {
   expect houses(tab) == "MODEL - VETO -"
 }
 
+test "every kind of move is saved" {
+  set_time_limit(120s)
+  (control, left) = each(
+    ("ITEM", "EXTRA WOLF ITEM -"),
+    ("WOLF", "EXTRA - - -"),
+    ("Lot 1: EXTRA", "- WOLF - -"),
+    ("Dowse for a hint", "EXTRA - - -"),
+    ("Start over", "EXTRA - - -"),
+  )
+  tab = open_tab("/")
+  choose(tab, "WOLF")
+  tab.click(control)
+  tab.reload()
+  expect houses(tab) == left
+}
+
+test "a street that's only been opened is the one that a reload comes back to" {
+  tab = open_tab("/")
+  tab.click("Rivers")
+  tab.click("Street 5, The Poddle, still buried")
+  tab.reload()
+  expect houses(tab) == "TUNDRA - - - -"
+}
+
+test "two tabs on different streets keep each other's houses and wins" {
+  first = open_tab("/")
+  second = open_tab("/")
+  second.click("Rivers")
+  second.click("Street 2, The Fleet, still buried")
+  for (one, other) in [("INK", "TACO"), ("ITEM", "VETO"), ("PONY", "YARN")] {
+    choose(first, one)
+    choose(second, other)
+  }
+
+  first.reload()
+  expect houses(first) == "MODEL TACO VETO YARN"
+  first.click("Rivers")
+  expect first.texts(css(".tally span")) == ["2 of 100 flowing", "1 at full depth"]
+  first.click("Street 1, The Walbrook, at its deepest")
+  expect houses(first) == "EXTRA INK ITEM PONY"
+}
+
+test "a save that's past reading is set aside, and not just written over" {
+  save = "street 23: deepest"
+  tab = open_tab("/")
+  tab.store(:local, "progress", save)
+  tab.reload()
+  choose(tab, "INK")
+  expect tab.stored(:local, "progress.unread") == save
+}
+
 test "a save that can't be read starts the game afresh" {
   tab = open_tab("/")
   tab.store(:local, "progress", each("nonsense", `{"current": 101}`, `{"current": 0}`))

@@ -13,11 +13,16 @@ pub table Standing | label: Str {
 }
 
 pub data Visit { lots: List<Text?>, best: Standing }
-pub data Progress { current: Number = 1, visits: Map<Int, Visit> = Map() }
+
+pub type Progress { pub readonly current: Number = 1, pub readonly visits: Map<Int, Visit> = Map() }
+  // No method takes a win or a star away, on any street.
+  claim every method {
+    every number: Int { Int(@best(number)) >= Int(old @best(number)) }
+  }
 
 Standing is Json
 Visit is Json
-Progress is Json
+pub Progress is Json
 
 pub fn Standing.of(street: Street) -> Standing {
   claim (result != :buried) == River.under(street).is_complete()
@@ -54,6 +59,8 @@ pub proof fn no_river_beats_a_star(starred: Street, other: Street) {
     depths_agree(other, built)
   }
 }
+
+pub fn Progress.new(current: Number = 1) -> Progress { Progress { current } }
 
 pub fn Progress.best(self, number: Int) -> Standing { @visits.get(number)?.best else :buried }
 

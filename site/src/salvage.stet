@@ -18,7 +18,7 @@ pub fn read_save(text: Str) -> Progress? {
 
 fn salvage(text: Str) -> Progress? {
   save = try try_decode<Object>(try json.complete_partial(text))
-  var progress = Progress { current: read_part<Number>(save.get("current")) else 1 }
+  var progress = Progress(current: read_part<Number>(save.get("current")) else 1)
   for entry in items(save.get("visits")) {
     // A street that this version doesn't have is kept, for the version that does.
     pair = items(entry)
