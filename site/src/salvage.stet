@@ -6,20 +6,25 @@ import ./progress { Progress, Standing }
 
 type Object = Map<Text, RawJson>
 
-// Returns none if the text isn't even the start of a JSON object.
+// Returns none if nothing in the text can be read.
 pub fn read_save(text: Str) -> Progress? {
-  // A sound save comes back just as it was written.
+  // A sound save comes back just as it was written. The game writes none without a street.
   claim every saved: Progress {
-    if json.spells(text, saved) { result == saved }
+    if json.spells(text, saved) and saved.visits.size > 0 { result == saved }
   }
 
-  if try_decode<Progress>(text) is some(whole) { whole } else { salvage(text) }
+  // If the name "visits" is damaged, the text reads as a sound save with no streets.
+  if try_decode<Progress>(text) is some(whole) and whole.visits.size > 0 { return whole }
+  salvage(text)
 }
 
 fn salvage(text: Str) -> Progress? {
-  save = try try_decode<Object>(try json.complete_partial(text))
+  save = try_decode<Object>(json.complete_partial(text) else text) else Map()
+  entries = read_part<List<RawJson>>(save.get("visits")) else stray_entries(text)
+  if save.is_empty() and entries.is_empty() { return none }
+
   var progress = Progress(current: read_part<Number>(save.get("current")) else 1)
-  for entry in items(save.get("visits")) {
+  for entry in entries {
     // A street that this version doesn't have is kept, for the version that does.
     pair = items(entry)
     number = read_part<Int>(pair.get(0)) else continue
@@ -29,6 +34,20 @@ fn salvage(text: Str) -> Progress? {
   }
 
   progress
+}
+
+// Picks each `[number,{…}]` that's intact out of a text which is broken somewhere else.
+fn stray_entries(text: Str) -> List<RawJson> {
+  var entries = List<RawJson>()
+  pieces = text.split('{').list()
+  for at in 1..pieces.size {
+    (_, some(number_and_comma)) = pieces[at - 1].cut_last('[') else continue
+    (members, _) = pieces[at].cut('}')
+    entry = try_decode<RawJson>("[{number_and_comma}\{{members}}]") else continue
+    entries.push(entry)
+  }
+
+  entries
 }
 
 fn read_part<T: Json + Owned>(part: RawJson?) -> T? { try_decode<T>((try part).text()) }

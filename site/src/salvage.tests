@@ -12,6 +12,7 @@ fn kept(text: Str) -> Text {
 }
 
 expect kept(sound) == "23; 2 [model - veto] flowing; 23 [idol dent] deepest"
+expect kept(`{"current":5}`) == "5"
 
 test "a bad part of a save loses that part alone" {
   bad = each("0", "101", "-1", "2.5", "1e999", "true", "null", "[]", `{"a":1,"a":2}`)
@@ -52,6 +53,29 @@ test "a save that's cut short keeps the streets before the cut" {
   second = sound.find_bytes(",[23") else panic("it has a second street")
   for end in second..sound.size {
     expect kept(sound[..end]).starts_with("23; 2 [model - veto] flowing")
+  }
+}
+
+test "a repeated name, or a current street that isn't JSON, loses no street" {
+  expect kept(sound.replace(":23,", each(":NaN,", ":undefined,", `:23,"current":2,`)))
+    == "1; 2 [model - veto] flowing; 23 [idol dent] deepest"
+}
+
+test "one wrong or missing character spares each street whose record it isn't in" {
+  wrong = each("", "x", "7", " ", "é", `"`, `\`, ",", ":", "[", "]", `{`, `}`)
+  (record, street) = each(
+    (`[2,{"lots":["model",null,"veto"],"best":"flowing"}]`, "; 2 [model - veto] flowing"),
+    (`[23,{"lots":["idol","dent"],"best":"deepest"}]`, "; 23 [idol dent] deepest"),
+  )
+  start = sound.find_bytes(record) else panic("the save has that street")
+  for at in 0..sound.size {
+    damaged = sound[..at] + wrong + sound[at + 1..]
+    if damaged.replace(" ", "").count(`[2,{`) == 2 {
+      // 23 has become 2, which can't be told from a street that's saved twice.
+      expect kept(damaged) == "23; 2 [idol dent] deepest"
+    } else if not start <= at < start + record.size {
+      expect kept(damaged).contains(street)
+    }
   }
 }
 
