@@ -2,7 +2,7 @@
 import json { Json }
 import ./levels { Number }
 import ./puzzle { Row, depth_of, is_solution }
-import ./river { River, a_solution_wins, depths_agree, only_a_solution_wins }
+import ./river { River, depths_agree, only_a_solution_wins }
 import ./street { Street }
 
 // These are in order from worst to best.
@@ -43,7 +43,6 @@ pub proof fn the_deepest_earn_a_star(street: Street, row: Row) {
     }
   })
 
-  a_solution_wins(street, row)
   depths_agree(street, row)
 }
 

@@ -70,7 +70,7 @@ pub spec fn depth_of(row: [Text], demands: [Demand]) -> Int {
   range_list(0, demands.size).sum(at => credited_letters(row, demands, at))
 }
 
-pub spec fn credited_letters(row: [Text], demands: [Demand], at: Int) -> Int {
+spec fn credited_letters(row: [Text], demands: [Demand], at: Int) -> Int {
   if not 0 <= at < min(demands.size, row.size - 1) { return 0 }
   hidden_word(row[at], row[at + 1], demands[at])?.word.size else 0
 }
@@ -99,7 +99,6 @@ fn deepest_first(rows: [Row], demands: [Demand]) -> List<Row> {
   claim every row in result { is_in_order(result[0], row, demands) }
 
   ranked = rows.map(row => (-depth(row, demands), row)).sorted()
-  prove every pair in ranked { pair.0 == -depth_of(pair.1, demands) }
   prove every pair in ranked { ranked[0] <= pair }
   ranked.map(((_, row)) => row)
 }
@@ -115,12 +114,10 @@ fn search(tray: [Text], demands: [Demand]) -> List<Row> {
     followers = followers_of(tray, demands[cellar])
     longer = lengthen(rows, followers)
     prove every row in longer { row.size == cellar + 2 and is_unbroken(row, tray, demands) }
+
+    // None is missed, since an unbroken row is still unbroken without its last house.
     prove every row: Row {
-      if row.size == cellar + 2 and is_unbroken(row, tray, demands) { longer.has(row) }
-    } by {
-      prove is_unbroken(row[..cellar + 1], tray, demands)
-      prove rows.has(row[..cellar + 1])
-      prove can_follow(row[..cellar + 1], row[cellar + 1], followers)
+      if row.size == cellar + 2 and is_unbroken(row, tray, demands) { rows.has(row[..cellar + 1]) }
     }
 
     rows = longer

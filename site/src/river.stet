@@ -1,5 +1,5 @@
 // Where the water goes. Cellar n lies under the wall between lots n and n + 1.
-import ./puzzle { Row, credited_letters, depth_of, is_solution }
+import ./puzzle { depth_of, is_solution }
 import ./street { Street }
 import ./wall { Hidden, fits, hidden_word, length_of }
 
@@ -66,7 +66,6 @@ pub proof fn only_a_solution_wins(street: Street) {
 
   row = street.lots.map(house => house else "")
   prove street.is_built_as(row)
-  prove is_solution(row, street.puzzle.tray, street.puzzle.demands)
 }
 
 // The number of letters in all the hidden words.

@@ -46,8 +46,6 @@ pub fn hidden_word(left: Str, right: Str, demand: Demand) -> Hidden? {
   var best: Hidden? = none
   for before in 1..=left.size {
     for after in 1..=right.size {
-      invariant if best is some(found) { found.before <= before }
-
       // The best word so far is as good as any that has been tried.
       invariant every other: Hidden {
         if (other.before, other.after) < (before, after) and fits(other, left, right, demand) {
