@@ -10,6 +10,7 @@ pub data Hint { lot: Int, house: Text, cellar: Int, hidden: Text }
 // Points toward the complete street that keeps the most of the player's houses. Returns none if
 // that's what they've built.
 pub fn dowse(street: Street) -> Hint? {
+  claim never panics
   claim (result is none) == (any row in street.puzzle.solutions { street.is_built_as(row) })
   claim if result is some(hint) {
     any row in street.puzzle.solutions { is_nearest(row, street) and leads_to(row, hint, street) }

@@ -29,6 +29,7 @@ pub data Hidden { word: Text, before: Size, after: Size }
 
 // Returns the longest hidden word that meets the demand. Of two as long, the leftmost wins.
 pub fn hidden_word(left: Str, right: Str, demand: Demand) -> Hidden? {
+  claim never panics
   claim if result is some(found) { fits(found, left, right, demand) }
 
   // No word that fits is overlooked, or passed over for a shorter one.
