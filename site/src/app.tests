@@ -115,6 +115,16 @@ test "a hint clears the lot and gives the hidden word, and then builds the house
   expect houses(tab) == "EXTRA INK ITEM -" and tab.count(css(".whisper")) == 0
 }
 
+test "the word that's chosen after a hint goes on the hint's lot" {
+  tab = open_tab("/")
+  tab.click("Lot 3: empty")
+  choose(tab, "ITEM")
+  expect message(tab) == "That house needs a neighbor."
+  tab.click("Dowse for a hint")
+  choose(tab, "INK")
+  expect houses(tab) == "EXTRA INK ITEM -"
+}
+
 test "the hints finish a long street whose houses are all one lot too far along" {
   tab = street_with(23, 2, "IDOL DENT EASEL VERGE DINGO RING")
   for _ in 0..7 {

@@ -27,6 +27,14 @@ test "a river keeps its best standing when its street is taken down" {
   expect tab.texts(css(".tally span")) == ["2 of 100 flowing", "1 at full depth"]
   expect tab.is_visible("Street 1, The Walbrook, at its deepest")
   expect tab.is_visible("Street 2, The Fleet, flowing")
+  expect tab.name_of(css(".entry[aria-current=true]")) == "Street 2, The Fleet, flowing"
+
+  // Each wears the icon that the tally has for its standing, and a buried river has none.
+  star = tab.attribute(css(".tally .deepest path"), "d")
+  droplet = tab.attribute(css(".tally .flowing path"), "d")
+  expect star != droplet and tab.count(css(".entry svg")) == 2
+  expect tab.attribute(css(".entry.deepest path"), "d") == star
+  expect tab.attribute(css(".entry.flowing path"), "d") == droplet
 }
 
 test "a saved street that the game doesn't have isn't counted" {
