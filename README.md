@@ -31,6 +31,11 @@ It has been tried only in Chromium.
    move it. Of two as deep, it comes from the first in alphabetical order.
 6. A street keeps its name, its tray and its cellars when the game learns a word, and you keep your
    houses and stars. Its tray may gain complete streets, and so a new deepest and a new first house.
+7. A bad part of a save doesn't cost you the rest. A bad current street opens street 1, a bad house
+   leaves its lot empty, a bad list of houses starts that street afresh, and a bad result counts as
+   still buried. If the text itself is broken, each street whose own record is intact is kept. A
+   street that's saved twice has its later houses and its better result. One that the game doesn't
+   have is kept, but isn't counted.
 
 ## The words
 
@@ -52,30 +57,51 @@ MATH, may count. This is how far that was checked:
 
 ## What's proved, and what's tested
 
-Proved, for all words and streets:
+Proved, for all words, trays and streets:
 
-- A credited word crosses its wall, is a known word and is accepted by its cellar, and no longer
-  word is all three. A cellar is dry only if there's no such word.
-- A basement is flooded just when a cellar beside it is joined. Its water is still just when there's
-  a dry cellar between it and the spring. A street is complete just when no cellar is dry.
-- A street holds only words of its tray, and none twice. Building a word changes only the lot that
-  it goes to and the one that it came from.
-- Every puzzle has a solution, and a street built that way is complete. This holds because each tray
-  is checked as it's opened, and refused otherwise. That all 100 trays pass is tested.
+- **Words.** A credited word crosses its wall, is a known word and meets its cellar's demand: any
+  word, that exact length, or a word on the watery list. No longer word is all three, and none as
+  long starts further left. A cellar is dry only if there's no such word. A letter is lit just when
+  a credited word covers it.
+- **Water.** A cellar is flooded just when it has a word, and a basement just when a cellar beside
+  it has. In both, the water is still just when there's a dry cellar between it and the spring. A
+  street is complete just when no cellar is dry.
+- **Moves.** A street holds only words of its tray, and none twice. Building a word changes only the
+  lot that it goes to and the one that it came from. Taking a house down empties its lot, and
+  changes no other. The next empty lot is the first from a given one on, going round to the spring.
+- **The search** finds every complete street of a tray, and nothing else. Building one of those is
+  the only way to win, and always does. The first is a deepest, and the first in alphabetical order
+  of any as deep. A new street has its first house, and no other.
+- **Stars.** The river under a full street is as deep as the search reckons it. A complete street
+  earns the star just when its tray has no deeper one, so no complete river beats one that earns it.
+  That's by today's words: a star that was won before the game learned a word stays.
+- **Hints.** There's a hint just when the street isn't complete. It gives a missing house of a
+  complete street that keeps the most of your houses, and the word that's credited beside it there.
+  From any street, following at most one hint for each lot completes it.
+- **Saves.** Recording a move keeps that street's houses, makes it the current one, and changes no
+  other street's record. No change to the record lowers any river's best result. A sound save with a
+  street in it reads back as it was written, and opening a recorded street puts every house back on
+  its lot.
 - A street's tray and cellars are chosen without asking whether any word is known or watery.
-- Rebuilding a saved street on the same tray and cellars puts every house back on its lot.
-- Recording a move never lowers a river's best result, or changes another river's record.
+
+The proofs stop at these rules, and don't reach the page that calls them and draws their answers.
+They cover the calls that return. Only finding a hidden word and finding a hint are proved never to
+panic.
+
+Checked at run time: a tray is refused as it's opened unless it has a complete street. It's proved
+that one with a cellar and a complete street is never refused. That all 100 pass is tested.
 
 Only tested:
 
-- Reading the word lists, what each demand accepts, and how a tie is broken.
-- Which words count, as above.
+- Reading the word lists, and which words count, as above.
 - That each street has the name, tray and cellars that it was published with, and that the houses
   which first won its star still complete it.
-- A river's depth, and that the search finds every complete street, and so the deepest.
-- That following the hints completes a street.
-- All that the page shows and does: lit letters, water, messages, dragging, the keyboard, a phone's
-  screen and saving.
+- What's kept of a damaged save, and the tally of rivers and stars.
+- Which of two equally near streets a hint leads to, and which lot it takes first.
+- That the hint button makes the moves that the proof follows, and that each move is saved with the
+  result that it earned, in one tab or two.
+- All else that the page shows and does: drawing the lit letters, water and stars, messages,
+  dragging, the keyboard and a phone's screen.
 
 ## The code
 
@@ -87,7 +113,8 @@ Only tested:
 |-|-|
 | `lexicon`, `wall`, `puzzle`, `street`, `river` | The rules |
 | `charts`, `surveys`, `levels` | The 100 streets |
-| `dowsing`, `narration`, `progress` | Hints, messages and what's saved |
+| `dowsing`, `narration` | Hints and messages |
+| `progress`, `salvage` | What's saved, and reading it back |
 | `game` | The state, and the moves |
 | `app`, `tray`, `crane`, `ending`, `atlas`, `help` | The views |
 | `scene/` | The picture |
