@@ -69,9 +69,9 @@ Proved, for all words, trays and streets:
 - **Moves.** A street holds only words of its tray, and none twice. Building a word changes only the
   lot that it goes to and the one that it came from. Taking a house down empties its lot, and
   changes no other. The next empty lot is the first from a given one on, going round to the spring.
-- **The search** finds every complete street of a tray, and nothing else. Building one of those is
-  the only way to win, and always does. The first is a deepest, and the first in alphabetical order
-  of any as deep. A new street has its first house, and no other.
+- **The search** finds every complete street of a tray, and nothing else. Building one of those
+  always wins, and nothing else does. The first is a deepest, and the first in alphabetical order of
+  any as deep. A new street has its first house, and no other.
 - **Stars.** The river under a full street is as deep as the search reckons it. A complete street
   earns the star just when its tray has no deeper one, so no complete river beats one that earns it.
   That's by today's words: a star that was won before the game learned a word stays.
