@@ -55,6 +55,15 @@ test "two tabs on different streets keep each other's houses and wins" {
   expect houses(first) == "EXTRA INK ITEM PONY"
 }
 
+test "a tab that was left open doesn't knock down what another has built on its street" {
+  idle = open_tab("/")
+  busy = open_tab("/")
+  choose(busy, "INK ITEM")
+  idle.click("Lot 4: empty")
+  busy.reload()
+  expect houses(busy) == "EXTRA INK ITEM -"
+}
+
 test "a save that's past reading is set aside, and not just written over" {
   save = "street 23: deepest"
   tab = open_tab("/")
