@@ -24,6 +24,9 @@ pub live river = River.under(@street)
 pub live standing = Standing.of(@street)
 pub live open_lot = @street.next_empty(@cursor)
 
+// Each move saves the whole street, so the one on the page must never fall behind the save.
+tested claim @street.lots == @progress.street(@number).lots
+
 // Builds a word of the tray on the open lot, or takes it back if it's built already.
 pub fn choose_word(word: Str) {
   if @street.lot_of(word) is some(lot) {

@@ -1,5 +1,6 @@
+import random
 import test_tabs { css, open_tab }
-import ./helpers { choose, houses }
+import ./helpers { choose, houses, message }
 
 with test_tabs
 
@@ -62,6 +63,73 @@ test "a tab that was left open doesn't knock down what another has built on its 
   idle.click("Lot 4: empty")
   busy.reload()
   expect houses(busy) == "EXTRA INK ITEM -"
+}
+
+test "moves that are shared out between two tabs build what they would in one" {
+  set_time_limit(120s)
+  var dice = random.new(u64(each(1..=2)))
+  alone = open_tab("/", browser: "another")
+  pair = [open_tab("/"), open_tab("/")]
+  for tab in [alone, pair[0], pair[1]] { tab.set_reduced_motion(true) }
+
+  // The marked lot and the hint belong to one tab, so each move picks its own.
+  for _ in 0..12 {
+    lot = css("#lot-{dice.below(4)}")
+    controls: List<Text> = match if alone.count(css(".ending")) == 1 { 0 } else { dice.below(8) } {
+      0 => [lot]
+      1 => ["Start over"]
+      2 | 3 => ["Dowse for a hint", "Build it for me"]
+      else => [lot, css(".tile:nth-child({dice.between(1, 5)})")]
+    }
+
+    for tab in [alone, pair[dice.below(2)]] {
+      for control in controls { tab.press_in(control, "enter") }
+    }
+
+    built = houses(alone)
+    for tab in pair { expect houses(tab) == built }
+  }
+}
+
+// A tab that's frozen, or in the back/forward cache, doesn't hear of other tabs' saves.
+test "a tab that missed another's moves catches up, whatever is chosen in it" {
+  set_time_limit(120s)
+  tab = open_tab("/")
+  save = `{"visits":[[1,{"lots":["extra","ink","item",null],"best":"buried"}]]}`
+  tab.store(:local, "progress", save, is_heard: false)
+  tab.click(each("WOLF", "Lot 2: empty", "Dowse for a hint", "Start over"))
+  expect houses(tab) == "EXTRA INK ITEM -" and tab.is_visible("Dowse for a hint")
+  expect tab.stored(:local, "progress") == save
+}
+
+test "a tab that missed moves on another street goes on with its own, and can visit that one" {
+  tab = open_tab("/")
+  save = `{"visits":[[2,{"lots":["model","taco",null,null],"best":"buried"}]]}`
+  tab.store(:local, "progress", save, is_heard: false)
+  choose(tab, "INK")
+  expect houses(tab) == "EXTRA INK - -"
+
+  tab.store(:local, "progress", save.replace("taco", "yarn"), is_heard: false)
+  tab.click("Rivers")
+  tab.click("Street 2, The Fleet, still buried")
+  tab.reload()
+  expect houses(tab) == "MODEL YARN - -"
+}
+
+test "a hint lasts until another tab changes its street" {
+  first = open_tab("/")
+  second = open_tab("/")
+  first.click("Dowse for a hint")
+  second.click("Rivers")
+  second.click("Street 2, The Fleet, still buried")
+  choose(second, "TACO")
+  expect first.is_visible("Build it for me") and houses(first) == "EXTRA - - -"
+
+  second.click("Rivers")
+  second.click("Street 1, The Walbrook, still buried")
+  choose(second, "WOLF")
+  expect first.is_visible("Dowse for a hint")
+  expect message(first) == "This street was changed in another tab."
 }
 
 test "a save that's past reading is set aside, and not just written over" {
