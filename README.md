@@ -36,6 +36,8 @@ It has been tried only in Chromium.
    still buried. If the text itself is broken, each street whose own record is intact is kept. A
    street that's saved twice has its later houses and its better result. One that the game doesn't
    have is kept, but isn't counted.
+8. Tabs that are on the same street show the same houses. If one has slept through the other's moves,
+   your first move there brings it up to date, and does nothing else.
 
 ## The words
 

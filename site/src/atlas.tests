@@ -48,12 +48,19 @@ test "a saved street that the game doesn't have isn't counted" {
 test "one tab doesn't undo another's win" {
   first = open_tab("/")
   second = open_tab("/")
-  choose(first, "INK ITEM")
-  choose(second, "WOLF")
-  choose(first, "PONY")
-  choose(second, "PONY")
+  choose(first, "INK ITEM PONY")
+  second.click("Lot 2: INK")
   second.click("Rivers")
   expect second.is_visible("Street 1, The Walbrook, at its deepest")
+}
+
+test "a tab that hasn't yet heard of another's win doesn't undo it" {
+  save = `{"visits":[[1,{"lots":["extra","ink","item","pony"],"best":"deepest"}]]}`
+  tab = open_tab("/")
+  tab.store(:local, "progress", save, is_heard: false)
+  choose(tab, "WOLF")
+  tab.click("Rivers")
+  expect tab.is_visible("Street 1, The Walbrook, at its deepest")
 }
 
 test "the last street can be finished, and has no next" {

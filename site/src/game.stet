@@ -8,7 +8,9 @@ import ./river { River }
 import ./salvage { read_save }
 import ./street { Street }
 
-live saved = storage.slot("progress", Progress(), from_text: read_save)
+live saved =
+  storage.slot("progress", Progress(), from_text: read_save, on.outside_change: catch_up())
+
 pub live progress = @saved.value
 
 pub var number: levels.Number = @progress.current
@@ -39,25 +41,21 @@ pub fn choose_word(word: Str) {
 }
 
 // Clears a lot, and makes it the one that's built on next.
-pub fn choose_lot(lot: Int) {
-  @street.take_down(lot)
-  finish_move(lot, narration.cleared(lot))
-}
+pub fn choose_lot(lot: Int) { make_move(without_house(lot), lot, narration.cleared(lot)) }
 
 pub fn build(word: Str, lot: Int) {
-  @street.build(word, lot)
-  finish_move(lot, narration.built(@street, lot))
+  var built = copy @street
+  built.build(word, lot)
+  make_move(built, lot, narration.built(built, lot))
 }
 
-pub fn start_over() {
-  @street = Street(@street.puzzle)
-  finish_move(0, narration.opening)
-}
+pub fn start_over() { make_move(Street(@street.puzzle), 0, narration.opening) }
 
 pub fn visit(next: levels.Number) {
+  @saved.read_again()
   @number = next
   @street = @progress.street(next)
-  finish_move(0, narration.opening)
+  make_move(@street, 0, narration.opening)
 }
 
 // The first call clears a lot and gives away its hidden word, and a second builds the house.
@@ -65,17 +63,36 @@ pub fn ask_for_help() {
   if @hint is some(given) {
     build(given.house, given.lot)
   } else if dowse(@street) is some(found) {
-    @street.take_down(found.lot)
-    finish_move(found.lot, narration.dowsed(found))
-    @hint = found
+    make_move(without_house(found.lot), found.lot, narration.dowsed(found), offered: found)
   }
 }
 
-fn finish_move(lot: Int, news: Str) {
+fn without_house(lot: Int) -> Street {
+  var cleared = copy @street
+  cleared.take_down(lot)
+  cleared
+}
+
+fn make_move(take built: Street, lot: Int, news: Str, offered: Hint? = none) {
+  // A tab that was asleep may have missed a save. A move on a street that's out of date is dropped.
+  seen = copy @street.lots
+  @saved.read_again()
+  if @street.lots != seen { return }
+
+  @street = built
   @cursor = lot
   @message = news
-  @hint = none
+  @hint = offered
   save(@number, @street, @standing)
+}
+
+// Takes up what another tab has built on this street.
+fn catch_up() {
+  latest = @progress.street(@number)
+  if latest.lots == @street.lots { return }
+  @street = latest
+  @message = narration.changed_elsewhere
+  @hint = none
 }
 
 fn save(current: levels.Number, built: Street, earned: Standing) {

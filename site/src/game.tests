@@ -183,6 +183,18 @@ test "the game goes on when nothing can be saved" {
   expect houses(tab) == "MODEL - - -"
 }
 
+test "houses and stars that couldn't be saved are still there when the tab is shown again" {
+  tab = open_tab("/")
+  choose(tab, "INK")
+  tab.set_storage_full(true)
+  choose(tab, "ITEM PONY")
+  tab.hide()
+  tab.show()
+  expect houses(tab) == "EXTRA INK ITEM PONY"
+  tab.click("Rivers")
+  expect tab.is_visible("Street 1, The Walbrook, at its deepest")
+}
+
 test "a street that won its star before the game knew VERGED keeps its houses and the star" {
   lots = `["edge","dent","easel","verge","niece","dingo","ring"]`
   save = `{"current":23,"visits":[[23,{"lots":` + lots + `,"best":"deepest"}]]}`

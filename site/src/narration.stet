@@ -8,6 +8,8 @@ pub const opening =
 
 pub const crowded = "Every lot is taken. Choose a house to take it down."
 
+pub const changed_elsewhere = "This street was changed in another tab."
+
 // Describes the walls that the house on this lot shares.
 pub fn built(street: Street, lot: Int) -> Text {
   sentences = [lot - 1, lot].filter_map(cellar => shared_wall(street, cellar))
