@@ -1,5 +1,5 @@
 import random
-import test_tabs { css, open_tab }
+import test_tabs { css, open_blank_tab, open_tab }
 import ./helpers { choose, houses, message }
 
 with test_tabs
@@ -214,4 +214,21 @@ test "a street that won its star before the game knew VERGED keeps its houses an
   tab.click("Rivers")
   expect tab.is_visible("Street 23, Tanner’s Creek, at its deepest")
   expect tab.texts(css(".tally span")) == ["1 of 100 flowing", "1 at full depth"]
+}
+
+test "houses that a newly learned word completes keep the star that they're shown to win" {
+  set_time_limit(120s)
+  lots = `["gate","domino","usher","editor","rental","king"]`
+  tab = open_blank_tab()
+  tab.store(
+    :local,
+    "progress",
+    `{"current":13,"visits":[[13,{"lots":` + lots + `,"best":"buried"}]]}`,
+  )
+  tab.visit("/")
+  expect tab.texts(css(".depth")) == ["Your river is 33 letters deep. None in this tray is deeper."]
+  tab.click(each("Next street", "Build it again"))
+  tab.reload()
+  tab.click("Rivers")
+  expect tab.is_visible("Street 13, Abbot’s Rill, at its deepest")
 }
