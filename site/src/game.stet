@@ -29,6 +29,9 @@ pub live open_lot = @street.next_empty(@cursor)
 // Each move saves the whole street, so the one on the page must never fall behind the save.
 tested claim @street.lots == @progress.street(@number).lots
 
+// A win or a star that the page shows is on record, however the street came to be there.
+tested claim Int(@progress.best(@number)) >= Int(@standing)
+
 // Builds a word of the tray on the open lot, or takes it back if it's built already.
 pub fn choose_word(word: Str) {
   if @street.lot_of(word) is some(lot) {

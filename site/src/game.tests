@@ -232,3 +232,27 @@ test "houses that a newly learned word completes keep the star that they're show
   tab.click("Rivers")
   expect tab.is_visible("Street 13, Abbot’s Rill, at its deepest")
 }
+
+test "a street that comes from a save has the better of its saved result and the one it shows" {
+  set_time_limit(120s)
+  streets: List<Text> = [
+    `["extra","ink",null,null]`,
+    `["wolf","ink","item","pony"]`,
+    `["extra","ink","item","pony"]`,
+  ]
+
+  is_from_another_tab = each(false, true)
+  tab = open_tab("/")
+  for shown, lots in streets {
+    for recorded, best in Standing.all {
+      tab.store(:local, "progress", first_street_saved(lots, best), is_heard: is_from_another_tab)
+      if not is_from_another_tab { tab.reload() }
+      better = Standing.all[max(shown, recorded)]
+      expect tab.stored(:local, "progress") == first_street_saved(lots, better)
+    }
+  }
+}
+
+fn first_street_saved(lots: Str, best: Standing) -> Text {
+  `{"current":1,"visits":[[1,{"lots":` + lots + `,"best":"` + best.name + `"}]]}`
+}
