@@ -31,6 +31,7 @@ It has been tried only in Chromium.
    move it. Of two as deep, it comes from the first in alphabetical order.
 6. A street keeps its name, its tray and its cellars when the game learns a word, and you keep your
    houses and stars. Its tray may gain complete streets, and so a new deepest and a new first house.
+   If the houses that you left now win, that's recorded as soon as the page shows them.
 7. A bad part of a save doesn't cost you the rest. A bad current street opens street 1, a bad house
    leaves its lot empty, a bad list of houses starts that street afresh, and a bad result counts as
    still buried. If the text itself is broken, each street whose own record is intact is kept. A

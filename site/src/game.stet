@@ -32,6 +32,13 @@ tested claim @street.lots == @progress.street(@number).lots
 // A win or a star that the page shows is on record, however the street came to be there.
 tested claim Int(@progress.best(@number)) >= Int(@standing)
 
+// Saved houses can win without a move, as when the game has learned a word since they were built.
+task record_unsaved_win {
+  run while Int(@standing) > Int(@progress.best(@number))
+
+  save(@number, @street, @standing)
+}
+
 // Builds a word of the tray on the open lot, or takes it back if it's built already.
 pub fn choose_word(word: Str) {
   if @street.lot_of(word) is some(lot) {
