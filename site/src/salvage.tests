@@ -79,6 +79,15 @@ test "one wrong or missing character spares each street whose record it isn't in
   }
 }
 
+test "a lost bracket in a save that's cut short spares the streets after it" {
+  expect kept(sound.replace("}],[", "},[").trim_suffix("]}"))
+    == "23; 2 [model - veto] flowing; 23 [idol dent] deepest"
+}
+
+test "a comma in one street's number doesn't clear another's houses" {
+  expect kept(sound.replace("[23,", "[2,3,")) == "23; 2 [model - veto] flowing"
+}
+
 test "text that isn't a save gives nothing" {
   expect kept(each("", "nonsense", "[]", "23", "null")) == "nothing"
 }
