@@ -1,3 +1,6 @@
+import random
+import ./progress { Visit }
+
 const sound = `{"current":23,"visits":[[2,{"lots":["model",null,"veto"],"best":"flowing"}],`
   + `[23,{"lots":["idol","dent"],"best":"deepest"}]]}`
 
@@ -86,6 +89,48 @@ test "a lost bracket in a save that's cut short spares the streets after it" {
 
 test "a comma in one street's number doesn't clear another's houses" {
   expect kept(sound.replace("[23,", "[2,3,")) == "23; 2 [model - veto] flowing"
+}
+
+const records: List<Text> = [
+  `[1,{"lots":["extra","ink"],"best":"deepest"}]`,
+  `[10,{"lots":[null,"gala"],"best":"flowing"}]`,
+  `[100,{"lots":["ant"],"best":"deepest"}]`,
+]
+
+const junk: List<Text> = ["", "", "x", "0", `"`, ",", ",", ":", "[", "]", `{`, `}`]
+
+// Makes up to two faults, each of which adds a character, or replaces or drops one or two.
+fn damaged_copy(text: Str, edit dice: random.Rng) -> Text {
+  var damaged = Text(text)
+  for _ in 0..dice.below(3) {
+    at = dice.below(damaged.size + 1)
+    end = min(at + dice.below(3), damaged.size)
+    damaged = damaged[..at] + junk[dice.below(junk.size)] + damaged[end..]
+  }
+
+  damaged
+}
+
+test "a street whose record is intact is kept, whatever has happened to the text around it" {
+  at = each(0..records.size)
+  (number, visit) = json.decode<(Int, Visit)>(records[at])
+  (before, some(after)) = (`{"current":1,"visits":[` + records.join(",") + `]}`).cut_text(
+    records[at]
+  ) else panic("the save has that street")
+
+  var dice = random.new(u64(at))
+  for _ in 0..5000 {
+    rest = damaged_copy(after, edit dice)
+    text =
+      damaged_copy(before, edit dice) + records[at] + rest.first_bytes(dice.below(2 * after.size))
+    found = read_save(text)?.visits.get(number)
+    if text.count("[{number},\{") > 1 {
+      // Another street has been given its number, which reads as a street that's saved twice.
+      expect found is some(merged) and Int(merged.best) >= Int(visit.best)
+    } else {
+      expect (text, found) == (text, some(visit))
+    }
+  }
 }
 
 test "text that isn't a save gives nothing" {
