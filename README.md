@@ -34,9 +34,9 @@ It has been tried only in Chromium.
    If the houses that you left now win, that's recorded as soon as the page shows them.
 7. A bad part of a save doesn't cost you the rest. A bad current street opens street 1, a bad house
    leaves its lot empty, a bad list of houses starts that street afresh, and a bad result counts as
-   still buried. If the text itself is broken, each street whose own record is intact is kept. A
-   street that's saved twice has its later houses and its better result. One that the game doesn't
-   have is kept, but isn't counted.
+   still buried. If the text itself is broken, each street whose own record is intact is kept,
+   though street 1 may open. A street that's saved twice has the later houses that can be read, and
+   its better result. One that the game doesn't have is kept, but isn't counted.
 8. Tabs that are on the same street show the same houses. If one has slept through the other's moves,
    your first move there brings it up to date, and does nothing else.
 

@@ -20,7 +20,9 @@ pub fn read_save(text: Str) -> Progress? {
 
 fn salvage(text: Str) -> Progress? {
   save = try_decode<Object>(json.complete_partial(text) else text) else Map()
-  entries = read_part<List<RawJson>>(save.get("visits")) else stray_entries(text)
+
+  // Damage can leave JSON that reads well, but has a street outside the list of them.
+  entries = items(save.get("visits")) + stray_entries(text)
   if save.is_empty() and entries.is_empty() { return none }
 
   var progress = Progress(current: read_part<Number>(save.get("current")) else 1)
@@ -29,7 +31,8 @@ fn salvage(text: Str) -> Progress? {
     pair = items(entry)
     number = read_part<Int>(pair.get(0)) else continue
     visit = read_part<Object>(pair.get(1)) else Map()
-    lots = items(visit.get("lots")).map(house => read_part<Text>(house))
+    var lots = items(visit.get("lots")).map(house => read_part<Text>(house))
+    if lots.is_empty() and progress.visits.get(number) is some(earlier) { lots = earlier.lots }
     progress.keep(number, lots, read_part<Standing>(visit.get("best")) else :buried)
   }
 
