@@ -90,6 +90,17 @@ test "the longest everyday word that suits the cellar is credited" {
   expect message(street_with(number, lot, words)) == verdict
 }
 
+test "a watery cellar takes what lives or floats in water" {
+  set_time_limit(120s)
+  (number, lot, words, verdict) = each(
+    (86, 1, "ALE ECHO", "LEECH runs through ALE ECHO."),
+    (6, 1, "ALTAR MADAM", "ARMADA runs through ALTAR MADAM."),
+    (19, 2, "ETHER UDDER", "RUDDER runs through ETHER UDDER."),
+    (50, 2, "ASTER NICKEL", "STERN runs through ASTER NICKEL."),
+  )
+  expect message(street_with(number, lot, words)) == verdict
+}
+
 test "street 23 has a river of 34 letters" {
   tab = street_with(23, 1, "IDOL DENT EASEL VERGE DINGO RING EDGE")
   expect tab.is_visible("Tanner’s Creek reaches the harbor!")
