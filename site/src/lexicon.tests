@@ -73,3 +73,26 @@ expect word_list("dal dhal medaled neato nickeled roti teether umm").all(word =>
 test "names, abbreviations and coarse words stay out" {
   expect word_list(barred_text).filter(word => is_word(word)) == []
 }
+
+// The known words that hide in a tray, and that were read by hand and judged not to be watery.
+const dry_text: Str = embed "golden/dry.txt"
+
+fn runs_in_trays() -> Set<Text> {
+  var runs = Set<Text>()
+  for number in 1..=levels.count {
+    (tray, _) = levels.layout(number)
+    for left in tray {
+      for right in tray.filter(other => other != left) {
+        for letters in runs_across(left, right) { runs.add(letters) }
+      }
+    }
+  }
+
+  runs
+}
+
+test "every word that hides in a tray is watery, unless it has been judged to be dry" {
+  dry = Set.of(word_list(dry_text))
+  misjudged = runs_in_trays().filter(word => is_word(word) and is_watery(word) == dry.has(word))
+  expect misjudged == Set<Text>()
+}
