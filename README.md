@@ -56,6 +56,8 @@ MATH, may count. This is how far that was checked:
   by hand to be rare, dialect or slang. The lists are in `site/src/golden`, and a test holds the
   game to them.
 - Eight words that the dictionary lacks were found by hand, such as MEDALED. There may be more.
+- Each known word that hides in a tray was judged by hand to be watery or dry, and a test asks that
+  of any new one. Those that are mostly used of other things, such as LAP, RUN and RUSH, are dry.
 - Words that hide in no tray weren't checked, so **How to play** may not know even a common one.
 
 ## What's proved, and what's tested

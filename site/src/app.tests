@@ -96,7 +96,7 @@ test "a watery cellar takes what lives or floats in water" {
     (86, 1, "ALE ECHO", "LEECH runs through ALE ECHO."),
     (6, 1, "ALTAR MADAM", "ARMADA runs through ALTAR MADAM."),
     (19, 2, "ETHER UDDER", "RUDDER runs through ETHER UDDER."),
-    (50, 2, "ASTER NICKEL", "STERN runs through ASTER NICKEL."),
+    (50, 2, "ASTER NICKEL", "ASTERN runs through ASTER NICKEL."),
   )
   expect message(street_with(number, lot, words)) == verdict
 }

@@ -44,7 +44,7 @@ pub const all: List<Chart> = [
     river: "The Bièvre",
     city: "Paris",
     story: "Tanners and dyers lined its banks until Paris covered the last of it in 1912.",
-    words: "safari verse altar madam puma tower coupon villa",
+    words: "altar madam puma safari verse tower coupon villa",
     demands: [:watery, :length(4), :anything, :watery],
   },
   Chart {
