@@ -84,6 +84,7 @@ test "the longest everyday word that suits the cellar is credited" {
     (7, 1, "LLAMA THREAD", "MATH runs through LLAMA THREAD."),
     (35, 3, "MEDIC ALLEY", "MEDICAL runs through MEDIC ALLEY."),
     (35, 6, "MEDIC ALLEY", "CALL runs through MEDIC ALLEY."),
+    (90, 2, "MAPLE DRAGON", "PLED runs through MAPLE DRAGON."),
     (11, 5, "HALO AMULET", "LOAM runs through HALO AMULET."),
     (11, 1, "HALO AMULET", "LOAM hides in HALO AMULET, but that cellar wants a watery word."),
   )
