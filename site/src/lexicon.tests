@@ -68,7 +68,7 @@ test "every everyday word across two words of a tray counts, and none loses to a
 }
 
 // These hide in the trays too, but that dictionary lacks them.
-expect word_list("dal dhal medaled neato nickeled roti teether umm").all(word => is_word(word))
+expect word_list("dal dals dhal medaled neato nickeled roti teether umm").all(word => is_word(word))
 
 test "names, abbreviations and coarse words stay out" {
   expect word_list(barred_text).filter(word => is_word(word)) == []
@@ -95,4 +95,12 @@ test "every word that hides in a tray is watery, unless it has been judged to be
   dry = Set.of(word_list(dry_text))
   misjudged = runs_in_trays().filter(word => is_word(word) and is_watery(word) == dry.has(word))
   expect misjudged == Set<Text>()
+}
+
+// Irregular past forms, irregular plurals and exclamations, which that dictionary is patchy on.
+// They were listed for English as a whole, and not for these trays.
+const irregular_text: Str = embed "golden/irregular.txt"
+
+test "irregular forms and exclamations count" {
+  expect word_list(irregular_text).filter(word => not is_word(word)) == []
 }
