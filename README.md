@@ -42,9 +42,10 @@ It has been tried only in Chromium.
 
 ## The words
 
-A word counts if it's in `site/src/words/known.txt`, which has about 8,600 of three to eight
+A word counts if it's in `site/src/words/known.txt`, which has about 8,700 of three to eight
 letters. `watery.txt` has the words for water, its places and motions, and what lives or floats in
-it. To teach the game a word, add it there.
+it. To teach the game a word, add it there, and to `site/src/golden/dry.txt` if it hides in a tray
+and isn't watery.
 
 An everyday word that hides across two words of a tray should count, with its ordinary endings.
 Names, abbreviations and coarse words stay out, though a short form that's said as a word, such as
@@ -55,7 +56,8 @@ MATH, may count. This is how far that was checked:
 - All of those count, but for 101 names, abbreviations and coarse words, and 179 that were judged
   by hand to be rare, dialect or slang. The lists are in `site/src/golden`, and a test holds the
   game to them.
-- Eight words that the dictionary lacks were found by hand, such as MEDALED. There may be more.
+- Another 25 count that the dictionary lacks, such as MEDALED and PLED. They were found by hand, or
+  from a list of irregular forms and exclamations. There may be more.
 - Each known word that hides in a tray was judged by hand to be watery or dry, and a test asks that
   of any new one. Those that are mostly used of other things, such as LAP, RUN and RUSH, are dry.
 - Words that hide in no tray weren't checked, so **How to play** may not know even a common one.

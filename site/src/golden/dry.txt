@@ -2,22 +2,22 @@ abler abs ace aced aces ache ached aches acid act add adios ado afters agar age 
 aide aim aired airer airy akin alarmed alas alb albumen albumin ale alee all alleys aloft alp also
 alt altars alto alum ambers amen amp amped ample amps and ands angel anger ani anklet ant ante anted
 anti antlered antlers ants anvil anvils any ape aped applet aproned aprons arc arch arched archer
-are area areal argon argot aria arid arm armed armor armored armory arrows art arty arum ash ashed
-assent aster asters astray ate atlas atom atoms atop attires avast avenge aver avers averse avow
-awed aye baa bad bade bale balm ban bang bap bar barns basal baste baster bat bean bear beat became
-bed bee beg belle belled bend beret berm bet beta bin bind bingo bins bit bite biter bladder bond
-bone bra brag braid brain braking bran brat bro bum bump cad call calm cameoed cameos cameras can
-candled cane caned cans canst cant car carrots carroty cast caste caster cede ceding centered
-chaired change charm chart chaste chaster chat cheap cheat chef chests chi chide chin chins chive
-chop chorded chords chore chow chum chump cite clad clamp clever coffees cog col cola colas come
-commas con cone coned cop cord core cored corer corned cot cotter coupons covet coy cram cramp crave
-craven crayon creed creel crock crowd crowed crown crowned crows cud daft dafter dal dale dame
-danced dancer dang dare dared dark darker darn dart daunt deal dean dear dearest dearth decreed deed
-delve demoed demon demonic demos den dent dented depots derange deride desks dhal dice diced did din
-dingos dins diode dittos dole doled doll dome dope doper dork dramas dray dreamed dreamer dreamt
-dressed dud dyed dyer each ear eared earl earls earring ears earthed earthen earths easels east eat
-eats echo echoed eco edged edger edges edict edit editors eek efforts eke eking elan eleven elf
-elicit elide elite elk ell elm elms elope elven elves emend emit emo emos emu emus end endives
+are area areal argh argon argot aria arid arm armed armor armored armory arrows art arty arum ash
+ashed assent aster asters astray ate atlas atom atoms atop attires avast avenge aver avers averse
+avow awed aye baa bad bade bale balm bam ban bang bap bar barns basal baste baster bat bean bear
+beat became bed bee beg belle belled bend beret berm bet beta bin bind bingo bins bit bite biter
+bladder bond bone bra brag braid brain braking bran brat bro bum bump cad call calm cameoed cameos
+cameras can candled cane caned cans canst cant car carrots carroty cast caste caster cede ceding
+centered chaired change charm chart chaste chaster chat cheap cheat chef chests chi chide chin chins
+chive chop chorded chords chore chow chum chump cite clad clamp clever coffees cog col cola colas
+come commas con cone coned cop cord core cored corer corned cot cotter coupons covet coy cram cramp
+crave craven crayon creed creel crock crowd crowed crown crowned crows cud daft dafter dal dale dals
+dame danced dancer dang dare dared dark darker darn dart daunt deal dean dear dearest dearth decreed
+deed delve demoed demon demonic demos den dent dented depots derange deride desks dhal dice diced
+did din dingos dins diode dittos dole doled doll dome dope doper dork dramas dray dreamed dreamer
+dreamt dressed dud dyed dyer each ear eared earl earls earring ears earthed earthen earths easels
+east eat eats echo echoed eco edged edger edges edict edit editors eek efforts eke eking elan eleven
+elf elicit elide elite elk ell elm elms elope elven elves emend emit emo emos emu emus end endives
 engines entail enter entered entree entrust envenom envoys eon era eras ere erg ermines erode
 eroding err errands erring erst essayed essays ester eta etas etch ether eve even event ever eves
 evil exam eye eyed fad fade fain fan far fat fave feed feel fees feet finch fink fit floral for
@@ -48,7 +48,7 @@ ode oho oiled oiler oink old olden ole omen omens ominous omit once one onions o
 opener oral orange orangey orb orbital orbited orbiter orc order ore ores organs other our outed
 outer ovals oven over overs ovine owe owed owl owlet owls own owned oxen pal pan pang pant papered
 par part pasted pastes patios pea peace peal pear pears peas peat pecan pecans pedals pee peel peer
-peeve peg pen per perm pert peso pet petaled pew photon piloted pin pink pins pit plea plot pod
+peeve peg pen per perm pert peso pet petaled pew photon piloted pin pink pins pit plea pled plot pod
 poems poke poker pole poor pop pope poring post poster pot potato pots potter pro prone prong pronto
 pumas race raced rad radioed radios rafter rag rage rah raid raking ram ramekin ramen ramped ran
 random rang range ranged ranger rank rankle rant rap rare raring raster rat rate rave raver ravine
