@@ -5,6 +5,7 @@ test "the help says which words the river knows" with test_tabs {
   tab.click("How to play")
   (typed, answer) = each(
     (" Rain ", "Yes, and RAIN is watery."),
+    ("\u{a0}rain\u{3000}", "Yes, and RAIN is watery."),
     ("train", "Yes, but TRAIN isn’t watery."),
     ("trai", "No, it doesn’t know TRAI."),
     ("kingdom", "Yes, but KINGDOM isn’t watery."),
