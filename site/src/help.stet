@@ -1,3 +1,4 @@
+import unicode
 import ./lexicon
 import ./sheet { Sheet }
 
@@ -41,7 +42,7 @@ pub view Help(on.close) {
 }
 
 fn look_up(query: Str) -> Text {
-  word = query.trim().lower_ascii()
+  word = unicode.trim(query).lower_ascii()
   shown = word.upper_ascii()
   if word.is_empty() { return "It knows short, everyday words, but no names." }
   if not lexicon.is_word(word) { return "No, it doesn’t know {shown}." }
