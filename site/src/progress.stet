@@ -96,6 +96,12 @@ pub fn Progress.street(self, number: Number) -> Street {
     }
   }
 
+  // A street that has never been opened has the house that's given, and no other.
+  claim if not @visits.has(number) {
+    result.lots[0] == result.puzzle.solutions[0][0]
+      and every lot in 1..result.lots.size { result.lots[lot] is none }
+  }
+
   puzzle = levels.puzzle_for(number)
   if @visits.get(number) is some(visit) and not visit.lots.is_empty() {
     Street.restored(puzzle, visit.lots)
