@@ -8,6 +8,24 @@ There are 100 streets. Twelve were laid out by hand and are named for real burie
 rest are uncharted. The page is HTML and SVG, written in Stet, whose pages are experimental.
 It has been tried only in Chromium.
 
+## Questions for the owner
+
+The spec leaves these open. Each says what the game does today.
+
+- **Should a street that the hints built earn a star?** It does. From the given house, hints alone
+  win all 100 stars. They could earn only a plain win.
+- **Should Start over, Dig deeper and Build it again ask first, or have an undo?** They clear the
+  houses at once. The star stays, but the houses that won it aren't kept.
+- **Should choosing a word that's already built move it to the marked lot?** It takes the house
+  down, and marks the lot where it stood. So if a hint's word is on another lot, choosing it ends the
+  hint, and choosing it again puts it back where it was.
+- **Should two-letter words count, or LAP, RUN and RUSH be watery?** They don't, and aren't. Either
+  would make streets easier: LAP alone takes street 23 from 18 complete streets to 44.
+- **Should How to play know words that hide in no tray?** It lacks many, such as BECAUSE and FAMILY.
+  That changes no street, and mending it takes a full dictionary.
+- **Should a save have a checksum?** Damage that leaves it valid is believed. If 23 becomes 2, street
+  2 takes street 23's star, and both lose their houses.
+
 ## Playing
 
 - Choose a word in the tray to build it on the marked lot, or drag it to any lot. A finger rests on
@@ -37,7 +55,7 @@ It has been tried only in Chromium.
    still buried. If the text itself is broken, each street whose own record is intact is kept,
    though street 1 may open. A street that's saved twice has the later houses that can be read, and
    its better result. One that the game doesn't have is kept, but isn't counted.
-8. Tabs that are on the same street show the same houses. If one has slept through the other's moves,
+8. Tabs that are on the same street show the same houses. If one has slept through another's moves,
    your first move there brings it up to date, and does nothing else.
 
 ## The words
@@ -86,10 +104,11 @@ Proved, for all words, trays and streets:
   complete street that keeps the most of your houses, and the word that's credited beside it there.
   From any street, following at most one hint for each lot completes it.
 - **Saves.** Recording a move keeps that street's houses, makes it the current one, and changes no
-  other street's record. No change to the record lowers any river's best result. A sound save with a
+  other street's record. Nothing that's recorded lowers any river's best result. A sound save with a
   street in it reads back as it was written, and opening a recorded street puts every house back on
-  its lot.
-- A street's tray and cellars are chosen without asking whether any word is known or watery.
+  its lot. One that has never been opened starts as a new street.
+- A street's tray and cellars are chosen without the game's two tests of whether a word is known or
+  watery. That they don't depend on the word lists in some other way is only tested.
 
 The proofs stop at these rules, and don't reach the page that calls them and draws their answers.
 They cover the calls that return. Only finding a hidden word and finding a hint are proved never to
@@ -100,13 +119,15 @@ that one with a cellar and a complete street is never refused. That all 100 pass
 
 Only tested:
 
-- Reading the word lists, and which words count, as above.
+- Reading the word lists, and which words count or are watery, as above.
 - That each street has the name, tray and cellars that it was published with, and that the houses
   which first won its star still complete it.
 - What's kept of a damaged save, and the tally of rivers and stars.
 - Which of two equally near streets a hint leads to, and which lot it takes first.
 - That the hint button makes the moves that the proof follows, and that each move is saved with the
-  result that it earned, in one tab or two.
+  result that it earned, in one tab or two, without replacing the rest of the save.
+- That the street on the page is the one that's saved, and that any win it shows is on record. Both
+  are checked after every event of every page test.
 - All else that the page shows and does: drawing the lit letters, water and stars, messages,
   dragging, the keyboard and a phone's screen.
 
