@@ -8,24 +8,6 @@ There are 100 streets. Twelve were laid out by hand and are named for real burie
 rest are uncharted. The page is HTML and SVG, written in Stet, whose pages are experimental.
 It has been tried only in Chromium.
 
-## Questions for the owner
-
-The spec leaves these open. Each says what the game does today.
-
-- **Should a street that the hints built earn a star?** It does. From the given house, hints alone
-  win all 100 stars. They could earn only a plain win.
-- **Should Start over, Dig deeper and Build it again ask first, or have an undo?** They clear the
-  houses at once. The star stays, but the houses that won it aren't kept.
-- **Should choosing a word that's already built move it to the marked lot?** It takes the house
-  down, and marks the lot where it stood. So if a hint's word is on another lot, choosing it ends the
-  hint, and choosing it again puts it back where it was.
-- **Should two-letter words count, or LAP, RUN and RUSH be watery?** They don't, and aren't. Either
-  would make streets easier: LAP alone takes street 23 from 18 complete streets to 44.
-- **Should How to play know words that hide in no tray?** It lacks many, such as BECAUSE and FAMILY.
-  That changes no street, and mending it takes a full dictionary.
-- **Should a save have a checksum?** Damage that leaves it valid is believed. If 23 becomes 2, street
-  2 takes street 23's star, and both lose their houses.
-
 ## Playing
 
 - Choose a word in the tray to build it on the marked lot, or drag it to any lot. A finger rests on
@@ -33,7 +15,9 @@ The spec leaves these open. Each says what the game does today.
 - Choose a house to take it down, or drag it onto another to swap them.
 - **Dowse for a hint** gives away a hidden word. Asking again builds its house.
 - A river is as deep as its hidden words have letters. Any complete street wins, and a tray's
-  deepest earns a star.
+  deepest earns a star, even if the hints built it.
+- **Start over**, **Dig deeper** and **Build it again** go back to the given house at once, with no
+  undo. A star stays, but the houses that won it aren't kept.
 - **Rivers** opens any street, and **How to play** can look up a word. The browser keeps your progress.
 
 ## The rules
@@ -55,15 +39,18 @@ The spec leaves these open. Each says what the game does today.
    still buried. If the text itself is broken, each street whose own record is intact is kept,
    though street 1 may open. A street that's saved twice has the later houses that can be read, and
    its better result. One that the game doesn't have is kept, but isn't counted.
-8. Tabs that are on the same street show the same houses. If one has slept through another's moves,
+8. A save has no checksum, so damage that leaves it valid is believed. One that's past reading is set
+   aside as unread, and nothing is recovered from it.
+9. Tabs that are on the same street show the same houses. If one has slept through another's moves,
    your first move there brings it up to date, and does nothing else.
 
 ## The words
 
 A word counts if it's in `site/src/words/known.txt`, which has about 8,700 of three to eight
-letters. `watery.txt` has the words for water, its places and motions, and what lives or floats in
-it. To teach the game a word, add it there, and to `site/src/golden/dry.txt` if it hides in a tray
-and isn't watery.
+letters. Two-letter words don't count. `watery.txt` has the words for water, its places and motions,
+and what lives or floats in it. Those that are mostly used of other things, such as LAP, RUN and
+RUSH, are dry. To teach the game a word, add it to those lists, and to `site/src/golden/dry.txt` if
+it hides in a tray and isn't watery.
 
 An everyday word that hides across two words of a tray should count, with its ordinary endings.
 Names, abbreviations and coarse words stay out, though a short form that's said as a word, such as
@@ -77,8 +64,9 @@ MATH, may count. This is how far that was checked:
 - Another 25 count that the dictionary lacks, such as MEDALED and PLED. They were found by hand, or
   from a list of irregular forms and exclamations. There may be more.
 - Each known word that hides in a tray was judged by hand to be watery or dry, and a test asks that
-  of any new one. Those that are mostly used of other things, such as LAP, RUN and RUSH, are dry.
-- Words that hide in no tray weren't checked, so **How to play** may not know even a common one.
+  of any new one.
+- Words that hide in no tray weren't checked. The game has no full dictionary, so **How to play** may
+  not know even a common one, such as FAMILY.
 
 ## What's proved, and what's tested
 
