@@ -137,6 +137,39 @@ test "the word that's chosen after a hint goes on the hint's lot" {
   expect houses(tab) == "EXTRA INK ITEM -"
 }
 
+// The hint clears lot 2, and its word is INK, which stands on lot 4.
+fn hint_for_a_built_word() -> BrowserTab {
+  tab = open_tab("/")
+  choose(tab, "ITEM PONY INK")
+  tab.click("Dowse for a hint")
+  tab
+}
+
+test "a hint's word moves to the hint's lot when it's chosen in the tray" {
+  tab = hint_for_a_built_word()
+  choose(tab, "INK")
+  expect houses(tab) == "EXTRA INK PONY -"
+  expect message(tab) == "RAIN runs through EXTRA INK. The river finds no word across INK PONY."
+  expect tab.is_visible("Dowse for a hint")
+  tab.reload()
+  expect houses(tab) == "EXTRA INK PONY -"
+}
+
+test "a wrong word moves to the hint's lot too, and comes down once the hint has ended" {
+  tab = hint_for_a_built_word()
+  choose(tab, "PONY")
+  expect houses(tab) == "EXTRA PONY - INK"
+  expect message(tab) == "TRAP hides in EXTRA PONY, but that cellar wants a watery word."
+  choose(tab, "PONY")
+  expect houses(tab) == "EXTRA - - INK"
+}
+
+test "a house that's chosen on the street comes down, even if it's the hint's word" {
+  tab = hint_for_a_built_word()
+  tab.click("Lot 4: INK")
+  expect houses(tab) == "EXTRA - PONY -" and message(tab) == "Choose a word for lot 4."
+}
+
 test "the hints finish a long street whose houses are all one lot too far along" {
   tab = street_with(23, 2, "IDOL DENT EASEL VERGE DINGO RING")
   for _ in 0..7 {
