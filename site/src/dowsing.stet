@@ -1,4 +1,5 @@
 // The dowsing rod, which points the way to a complete street.
+import ./choice
 import ./puzzle { Row }
 import ./river { River, a_solution_wins, only_a_solution_wins }
 import ./street { Street }
@@ -63,7 +64,7 @@ spec fn leads_to(goal: [Text], hint: Hint, street: Street) -> Bool {
     and hidden_word(goal[at], goal[at + 1], street.puzzle.demands[at])?.word == hint.hidden
 }
 
-// Plays by the hints alone, with the moves that `game.ask_for_help` makes. The page doesn't call
+// Plays by the hints alone, clearing each one's lot and choosing its word. The page doesn't call
 // this, which is here for its claim: from any street, a hint for each lot is enough.
 pub fn follow_hints(edit street: Street) {
   claim River.under(street).is_complete()
@@ -93,7 +94,7 @@ fn follow(edit street: Street, hint: Hint) {
   }
 
   street.take_down(hint.lot)
-  street.build(hint.house, hint.lot)
+  _ = choice.choose(edit street, hint.house, hint.lot, hint)
 }
 
 // A move that mends one lot and spoils none leaves fewer wrong. This counts the lots before `end`.

@@ -1,5 +1,6 @@
 // The game in progress, and the moves that change it.
 import storage
+import ./choice
 import ./dowsing { Hint, dowse }
 import ./levels
 import ./narration
@@ -32,6 +33,9 @@ tested claim @street.lots == @progress.street(@number).lots
 // A win or a star that the page shows is on record, however the street came to be there.
 tested claim Int(@progress.best(@number)) >= Int(@standing)
 
+// A hint's lot is empty and marked for as long as the hint shows.
+tested claim if @hint is some(given) { @open_lot == given.lot }
+
 // Saved houses can win without a move, as when the game has learned a word since they were built.
 task record_unsaved_win {
   run while Int(@standing) > Int(@progress.best(@number))
@@ -39,14 +43,12 @@ task record_unsaved_win {
   save(@number, @street, @standing)
 }
 
-// Builds a word of the tray on the open lot, or takes it back if it's built already.
 pub fn choose_word(word: Str) {
-  if @street.lot_of(word) is some(lot) {
-    choose_lot(lot)
-  } else if @open_lot is some(lot) {
-    build(word, lot)
-  } else {
-    @message = narration.crowded
+  var chosen = copy @street
+  match choice.choose(edit chosen, word, @cursor, @hint) {
+    :built(lot) => make_move(chosen, lot, narration.built(chosen, lot))
+    :cleared(lot) => make_move(chosen, lot, narration.cleared(lot))
+    :crowded => @message = narration.crowded
   }
 }
 

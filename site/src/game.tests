@@ -1,3 +1,4 @@
+import json
 import random
 import test_tabs { css, open_blank_tab, open_tab }
 import ./helpers { choose, houses, message }
@@ -114,6 +115,32 @@ test "a tab that missed moves on another street goes on with its own, and can vi
   tab.click("Street 2, The Fleet, still buried")
   tab.reload()
   expect houses(tab) == "MODEL YARN - -"
+}
+
+test "on a jumbled street, choosing a hint's word does just what the button does" {
+  set_time_limit(120s)
+  var dice = random.new(u64(each(1..=5)))
+  drawn = dice.between(1, levels.count)
+  puzzle = levels.puzzle_for(drawn)
+
+  // Shuffling a complete street makes it likely that the hint's word is built already.
+  var lots = puzzle.solutions[0].map(word => some(word))
+  dice.shuffle(edit lots)
+  var save = Progress()
+  save.record(drawn, lots, :buried)
+  given = dowse(save.street(drawn)) else panic("the shuffle broke the river")
+
+  var results = List<(Text, Text, Text?)>()
+  for control in [given.house.upper_ascii(), "Build it for me"] {
+    tab = open_blank_tab(browser: control)
+    tab.store(:local, "progress", json.encode(save))
+    tab.visit("/")
+    tab.click("Dowse for a hint")
+    tab.click(control)
+    results.push((houses(tab), tab.screen(), tab.stored(:local, "progress")))
+  }
+
+  expect results[0] == results[1]
 }
 
 test "a hint lasts until another tab changes its street" {
