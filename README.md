@@ -12,8 +12,10 @@ It has been tried only in Chromium.
 
 - Choose a word in the tray to build it on the marked lot, or drag it to any lot. A finger rests on
   a word to lift it. Tab and Enter work too.
-- Choose a house to take it down, or drag it onto another to swap them.
-- **Dowse for a hint** gives away a hidden word. Asking again builds its house.
+- Choose a house, or its word in the tray, to take it down. Drag it onto another to swap them.
+- **Dowse for a hint** clears a lot and gives away a hidden word, and **Build it for me** then builds
+  its house. While the hint shows, any word that you choose in the tray goes on that lot and ends
+  the hint. If the word stood on another lot, that one is left empty.
 - A river is as deep as its hidden words have letters. Any complete street wins, and a tray's
   deepest earns a star, even if the hints built it.
 - **Start over**, **Dig deeper** and **Build it again** go back to the given house at once, with no
@@ -82,6 +84,9 @@ Proved, for all words, trays and streets:
 - **Moves.** A street holds only words of its tray, and none twice. Building a word changes only the
   lot that it goes to and the one that it came from. Taking a house down empties its lot, and
   changes no other. The next empty lot is the first from a given one on, going round to the spring.
+- **Choosing a word** in the tray builds it on the hint's lot, if there's a hint. Otherwise it comes
+  down if it's built, and goes on the next empty lot, if any, if it isn't. The lot that it leaves is
+  empty, and every other house stays where it is.
 - **The search** finds every complete street of a tray, and nothing else. Building one of those
   always wins, and nothing else does. The first is a deepest, and the first in alphabetical order of
   any as deep. A new street has its first house, and no other.
@@ -90,7 +95,7 @@ Proved, for all words, trays and streets:
   That's by today's words: a star that was won before the game learned a word stays.
 - **Hints.** There's a hint just when the street isn't complete. It gives a missing house of a
   complete street that keeps the most of your houses, and the word that's credited beside it there.
-  From any street, following at most one hint for each lot completes it.
+  From any street, dowsing and choosing the hint's word, at most once for each lot, completes it.
 - **Saves.** Recording a move keeps that street's houses, makes it the current one, and changes no
   other street's record. Nothing that's recorded lowers any river's best result. A sound save with a
   street in it reads back as it was written, and opening a recorded street puts every house back on
@@ -112,10 +117,12 @@ Only tested:
   which first won its star still complete it.
 - What's kept of a damaged save, and the tally of rivers and stars.
 - Which of two equally near streets a hint leads to, and which lot it takes first.
-- That the hint button makes the moves that the proof follows, and that each move is saved with the
-  result that it earned, in one tab or two, without replacing the rest of the save.
-- That the street on the page is the one that's saved, and that any win it shows is on record. Both
-  are checked after every event of every page test.
+- That the hint button makes the moves that the proof follows, so that **Build it for me** gives the
+  same street as choosing the hint's word. The two call one function.
+- That each move is saved with the result that it earned, in one tab or two, without replacing the
+  rest of the save.
+- That the street on the page is the one that's saved, that any win it shows is on record, and that
+  a hint's lot is empty and marked. These are checked after every event of every page test.
 - All else that the page shows and does: drawing the lit letters, water and stars, messages,
   dragging, the keyboard and a phone's screen.
 
@@ -127,7 +134,7 @@ Only tested:
 
 | In site/src | |
 |-|-|
-| `lexicon`, `wall`, `puzzle`, `street`, `river` | The rules |
+| `lexicon`, `wall`, `puzzle`, `street`, `choice`, `river` | The rules |
 | `charts`, `surveys`, `levels` | The 100 streets |
 | `dowsing`, `narration` | Hints and messages |
 | `progress`, `salvage` | What's saved, and reading it back |

@@ -4,7 +4,8 @@ import ./street { Street }
 
 pub type Outcome = built(lot: Int) | cleared(lot: Int) | crowded
 
-// The marked lot is the first empty one from `cursor` on.
+// While a hint shows, any word goes to its lot. Otherwise a word that's built already comes down,
+// and any other goes on the first empty lot from `cursor` on.
 pub fn choose(edit street: Street, word: Text, cursor: Int, hint: Hint?) -> Outcome {
   require street.puzzle.tray.has(word)
 
@@ -35,12 +36,12 @@ pub fn choose(edit street: Street, word: Text, cursor: Int, hint: Hint?) -> Outc
     }
   }
 
-  if street.lot_of(word) is some(lot) {
+  if hint is none and street.lot_of(word) is some(lot) {
     street.take_down(lot)
     return :cleared(lot)
   }
 
-  lot = street.next_empty(cursor) else return :crowded
+  lot = hint?.lot else street.next_empty(cursor) else return :crowded
   street.build(word, lot)
   :built(lot)
 }

@@ -64,7 +64,7 @@ spec fn leads_to(goal: [Text], hint: Hint, street: Street) -> Bool {
     and hidden_word(goal[at], goal[at + 1], street.puzzle.demands[at])?.word == hint.hidden
 }
 
-// Plays by the hints alone, clearing each one's lot and choosing its word. The page doesn't call
+// Plays by the hints alone, with the moves that `game.ask_for_help` makes. The page doesn't call
 // this, which is here for its claim: from any street, a hint for each lot is enough.
 pub fn follow_hints(edit street: Street) {
   claim River.under(street).is_complete()

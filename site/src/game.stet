@@ -73,7 +73,7 @@ pub fn visit(next: levels.Number) {
 // The first call clears a lot and gives away its hidden word, and a second builds the house.
 pub fn ask_for_help() {
   if @hint is some(given) {
-    build(given.house, given.lot)
+    choose_word(given.house)
   } else if dowse(@street) is some(found) {
     make_move(without_house(found.lot), found.lot, narration.dowsed(found), offered: found)
   }

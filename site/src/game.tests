@@ -133,6 +133,7 @@ test "on a jumbled street, choosing a hint's word does just what the button does
   var results = List<(Text, Text, Text?)>()
   for control in [given.house.upper_ascii(), "Build it for me"] {
     tab = open_blank_tab(browser: control)
+    tab.set_reduced_motion(true)
     tab.store(:local, "progress", json.encode(save))
     tab.visit("/")
     tab.click("Dowse for a hint")
