@@ -27,6 +27,35 @@ test "a house that's put back where it stood isn't taken down" {
   expect houses(tab) == "EXTRA - - -"
 }
 
+test "a click that slides on a word builds it" {
+  tab = open_tab("/")
+  tab.point_at("INK", 10.0, 20.0)
+  tab.pointer_down()
+  tab.point_at("INK", 10.0 + each(5.0, 12.0), 20.0)
+  tab.pointer_up()
+  expect houses(tab) == "EXTRA INK - -" and tab.count(css(".load")) == 0
+}
+
+test "a click that slides on a house takes it down, and a drag within it doesn't" {
+  (slide, left) = each((8.0, "- - - -"), (60.0, "EXTRA - - -"))
+  tab = open_tab("/")
+  tab.point_at("Lot 1: EXTRA", 20.0, 100.0)
+  tab.pointer_down()
+  tab.point_at("Lot 1: EXTRA", 20.0 + slide, 100.0)
+  tab.pointer_up()
+  expect houses(tab) == left
+}
+
+test "a word that's dragged away and brought back isn't built" {
+  tab = open_tab("/")
+  tab.point_at("INK", 10.0, 20.0)
+  tab.pointer_down()
+  tab.point_at("Lot 3: empty", 40.0, 100.0)
+  tab.point_at("INK", 10.0, 20.0)
+  tab.pointer_up()
+  expect houses(tab) == "EXTRA - - -"
+}
+
 test "Escape gives up a drag" {
   tab = open_tab("/")
   tab.point_at("INK", 10.0, 10.0)
