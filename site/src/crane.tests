@@ -1,4 +1,5 @@
-import test_tabs { css, open_blank_tab, open_tab, wait }
+import random
+import test_tabs { BrowserTab, css, open_blank_tab, open_tab, wait }
 import ./helpers { choose, houses }
 
 with test_tabs
@@ -56,6 +57,46 @@ test "a word that's dragged away and brought back isn't built" {
   expect houses(tab) == "EXTRA - - -"
 }
 
+// The points that a pressed mouse passes through, in pixels from where it was pressed.
+type Slide = List<(Int, Int)>
+
+fn press_and_slide(tab: BrowserTab, control: Str, x: F64, y: F64, slide: Slide) {
+  tab.point_at(control, x, y)
+  tab.pointer_down()
+  for (dx, dy) in slide { tab.point_at(control, x + F64(dx), y + F64(dy)) }
+  tab.pointer_up()
+}
+
+test "a press within a word or a house is a click just when it never strays past 12 pixels" {
+  set_time_limit(120s)
+  (control, clicked) = each(("INK", "EXTRA INK - -"), ("Lot 1: EXTRA", "- - - -"))
+  var slides: List<Slide> = [[(0, -12)], [(12, 1)], [(-8, 8)], [(9, 9)], [(-13, 0), (0, 0)]]
+  var dice = random.new(u64(control.size))
+  for _ in 0..12 {
+    moves = dice.between(1, 3)
+    slides.push(List.filled_by(moves, _ => (dice.between(-12, 12), dice.between(-12, 12))))
+  }
+
+  tab = open_tab("/")
+  tab.set_reduced_motion(true)
+  for slide in slides {
+    press_and_slide(tab, control, 30.0, 22.0, slide)
+    is_click = slide.all(((dx, dy)) => dx * dx + dy * dy <= 144)
+    expect (slide, houses(tab)) == (slide, if is_click { clicked } else { "EXTRA - - -" })
+    expect tab.count(css(".load, .target")) == 0
+    if is_click { tab.click("Start over") }
+  }
+}
+
+test "a short slide over a house's wall is a drag, unless it comes back" {
+  is_brought_back = each(false, true)
+  tab = open_tab("/")
+  wall = tab.bounding_box("Lot 1: EXTRA").width
+  slide: Slide = if is_brought_back { [(8, 0), (0, 0)] } else { [(8, 0)] }
+  press_and_slide(tab, "Lot 1: EXTRA", wall - 4.0, 100.0, slide)
+  expect houses(tab) == if is_brought_back { "- - - -" } else { "- EXTRA - -" }
+}
+
 test "Escape gives up a drag" {
   tab = open_tab("/")
   tab.point_at("INK", 10.0, 10.0)
@@ -80,4 +121,16 @@ test "a finger rests on a word to lift it, and an interrupted touch builds nothi
   if is_interrupted { tab.cancel_touch() } else { tab.finger_up() }
   expect houses(tab) == if is_interrupted { "EXTRA - - -" } else { "EXTRA - INK -" }
   expect tab.count(css(".load")) == 0
+}
+
+test "a finger lifts a word without moving, and a slow tap that slides builds it once" {
+  tab = open_blank_tab()
+  tab.add_touch_screen()
+  tab.visit("/")
+  tab.finger_down("INK", 10.0, 10.0)
+  wait(600ms)
+  expect tab.texts(css(".load")) == ["INK"]
+  tab.finger_move("INK", 15.0, 10.0)
+  tab.finger_up()
+  expect houses(tab) == "EXTRA INK - -"
 }
