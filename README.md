@@ -13,6 +13,9 @@ It has been tried only in Chromium.
 - Choose a word in the tray to build it on the marked lot, or drag it to any lot. A finger rests on
   a word to lift it. Tab and Enter work too.
 - Choose a house, or its word in the tray, to take it down. Drag it onto another to swap them.
+- A mouse press is a click if it's let go on the same word or house, and was never more than 12
+  pixels from where it began. One that goes further is a drag, and so is one that slides a few
+  pixels and ends off what it pressed. A double click counts once.
 - **Dowse for a hint** clears a lot and gives away a hidden word, and **Build it for me** then builds
   its house. While the hint shows, any word that you choose in the tray goes on that lot and ends
   the hint. If the word stood on another lot, that one is left empty.
@@ -124,7 +127,8 @@ Only tested:
 - That the street on the page is the one that's saved, that any win it shows is on record, and that
   a hint's lot is empty and marked. These are checked after every event of every page test.
 - All else that the page shows and does: drawing the lit letters, water and stars, messages,
-  dragging, the keyboard and a phone's screen.
+  telling a click from a drag, dragging, the keyboard and a phone's screen. A double click that
+  slides was only tried by hand.
 
 ## The code
 

@@ -1,14 +1,27 @@
 // Carries a word under the pointer, from the tray or from a lot.
 import browser
 import page
-import extra/sortable/dragging
+import extra/sortable/dragging { Point }
 import ./game
+
+// A mouse can slide 12 pixels from where it was pressed, and still click. The fraction allows for
+// the browser's rounding of positions.
+const click_radius = 12.001
+
+data Press { word: Text, start: Point, button: Element?, is_mouse: Bool }
 
 pub var load: Text? = none
 pub var target: Int? = none
 
-live drag =
-  dragging.drag<Text>(on.lift: lift(value), on.follow: aim(), on.drop: drop(), on.cancel: let_go())
+// `dragging` starts sooner than a click ends, so a press is followed before it has a load.
+var followed: Press? = none
+
+live drag = dragging.drag<Press>(
+  on.lift: take_hold(value),
+  on.follow: follow(),
+  on.drop: drop(),
+  on.cancel: let_go(),
+)
 
 task scroll_at_edges {
   run while @load is not none
@@ -23,18 +36,37 @@ task scroll_at_edges {
   }
 }
 
-pub fn press(word: Str, event: PointerEvent) { @drag.begin(word, event.handle) }
+pub fn press(word: Str, event: PointerEvent) {
+  start = Point { x: event.client_x, y: event.client_y }
+  is_mouse = not event.touch and not event.pen
+  @drag.begin(Press { word, start, button: element_at(start), is_mouse }, event.handle)
+}
 
 pub fn cancel() {
+  if @followed is not none { prevent_click() }
   @drag.stop()
   let_go()
 }
 
-fn lift(word: Str) {
-  @load = word
-  @drag.capture_in(document.body)
+fn take_hold(pressed: Press) {
+  @followed = pressed
+  follow()
+}
+
+fn follow() {
+  pressed = @followed else return
+  if @load is none {
+    slide = (@drag.pointer.x - pressed.start.x).hypot(@drag.pointer.y - pressed.start.y)
+    if pressed.is_mouse and slide <= click_radius { return }
+    @load = pressed.word
+    prevent_click()
+  }
+
   aim()
 }
+
+// Once the page has captured the pointer, the button that was pressed gets no click.
+fn prevent_click() { @drag.capture_in(document.body) }
 
 // A lot takes a drop anywhere in the picture above or below it.
 fn aim() {
@@ -47,22 +79,32 @@ fn aim() {
   }
 }
 
-// A house that's dropped off the street goes back to the tray.
 fn drop() {
-  word = @load else return
+  pressed = @followed else return
+
+  // The browser sends a click to the button itself, and counts a double one.
+  is_click = @load is none and element_at(@drag.pointer) == pressed.button
+  if not is_click { put_down(pressed.word) }
+  let_go()
+}
+
+// A house that's dropped off the street goes back to the tray.
+fn put_down(word: Str) {
+  aim()
   if @target is some(lot) {
     game.build(word, lot)
   } else if game.street.lot_of(word) is some(lot) {
     game.choose_lot(lot)
   }
-
-  let_go()
 }
 
 fn let_go() {
+  @followed = none
   @load = none
   @target = none
 }
+
+fn element_at(point: Point) -> Element? { document.element_from_point(point.x, point.y) }
 
 pub view Load() {
   if @load is some(word) {

@@ -28,22 +28,29 @@ test "a house that's put back where it stood isn't taken down" {
   expect houses(tab) == "EXTRA - - -"
 }
 
+// The points that a pressed mouse passes through, in pixels from where it was pressed.
+type Slide = List<(Int, Int)>
+
+fn press_and_slide(tab: BrowserTab, control: Str, x: F64, y: F64, slide: Slide) {
+  // A word rises under the mouse, and points are measured from its corner, so it has to settle.
+  tab.hover(control)
+  wait(200ms)
+  tab.point_at(control, x, y)
+  tab.pointer_down()
+  for (dx, dy) in slide { tab.point_at(control, x + F64(dx), y + F64(dy)) }
+  tab.pointer_up()
+}
+
 test "a click that slides on a word builds it" {
   tab = open_tab("/")
-  tab.point_at("INK", 10.0, 20.0)
-  tab.pointer_down()
-  tab.point_at("INK", 10.0 + each(5.0, 12.0), 20.0)
-  tab.pointer_up()
+  press_and_slide(tab, "INK", 10.0, 20.0, [(each(5, 12), 0)])
   expect houses(tab) == "EXTRA INK - -" and tab.count(css(".load")) == 0
 }
 
 test "a click that slides on a house takes it down, and a drag within it doesn't" {
-  (slide, left) = each((8.0, "- - - -"), (60.0, "EXTRA - - -"))
+  (pixels, left) = each((8, "- - - -"), (60, "EXTRA - - -"))
   tab = open_tab("/")
-  tab.point_at("Lot 1: EXTRA", 20.0, 100.0)
-  tab.pointer_down()
-  tab.point_at("Lot 1: EXTRA", 20.0 + slide, 100.0)
-  tab.pointer_up()
+  press_and_slide(tab, "Lot 1: EXTRA", 20.0, 100.0, [(pixels, 0)])
   expect houses(tab) == left
 }
 
@@ -55,16 +62,6 @@ test "a word that's dragged away and brought back isn't built" {
   tab.point_at("INK", 10.0, 20.0)
   tab.pointer_up()
   expect houses(tab) == "EXTRA - - -"
-}
-
-// The points that a pressed mouse passes through, in pixels from where it was pressed.
-type Slide = List<(Int, Int)>
-
-fn press_and_slide(tab: BrowserTab, control: Str, x: F64, y: F64, slide: Slide) {
-  tab.point_at(control, x, y)
-  tab.pointer_down()
-  for (dx, dy) in slide { tab.point_at(control, x + F64(dx), y + F64(dy)) }
-  tab.pointer_up()
 }
 
 test "a press within a word or a house is a click just when it never strays past 12 pixels" {
@@ -88,6 +85,15 @@ test "a press within a word or a house is a click just when it never strays past
   }
 }
 
+// A zoomed page has such positions, and Chromium puts 511.4 and 523.4 a hair over 12 apart.
+test "a slide of just 12 pixels is a click when it starts between two pixels" {
+  tab = open_tab("/")
+  choose(tab, "INK")
+  x = 511.4 - tab.bounding_box("Lot 2: INK").x
+  press_and_slide(tab, "Lot 2: INK", x, 100.0, [(12, 0)])
+  expect houses(tab) == "EXTRA - - -"
+}
+
 test "a short slide over a house's wall is a drag, unless it comes back" {
   is_brought_back = each(false, true)
   tab = open_tab("/")
@@ -108,6 +114,16 @@ test "Escape gives up a drag" {
   expect houses(tab) == "EXTRA - - -" and tab.count(css(".load, .target")) == 0
   choose(tab, "INK")
   expect houses(tab) == "EXTRA INK - -"
+}
+
+test "Escape gives up a press that has slid only a little" {
+  tab = open_tab("/")
+  tab.point_at("Lot 1: EXTRA", 20.0, 100.0)
+  tab.pointer_down()
+  tab.point_at("Lot 1: EXTRA", 28.0, 100.0)
+  tab.press("escape")
+  tab.pointer_up()
+  expect houses(tab) == "EXTRA - - -"
 }
 
 test "a finger rests on a word to lift it, and an interrupted touch builds nothing" {
