@@ -17,5 +17,17 @@ test "the help says which words the river knows" with test_tabs {
   expect tab.count(css(".answer")) == 0
 }
 
+test "the help says when a word that it doesn't know can never come up" with test_tabs {
+  tab = open_tab("/")
+  tab.click("How to play")
+  (typed, answer) = each(
+    ("street", "No, but STREET hides in no tray, so you’ll never need it."),
+    ("rai", "No, it doesn’t know RAI."),
+    ("harbor", "Yes, and HARBOR is watery."),
+  )
+  tab.type("Does the river know a word?", typed)
+  expect tab.texts(css(".answer")) == [answer]
+}
+
 // These are the help's own examples.
 expect ["tide", "damp", "otter", "raft"].all(lexicon.is_watery)
