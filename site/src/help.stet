@@ -1,5 +1,5 @@
 import unicode
-import ./lexicon
+import ./lookup
 import ./sheet { Sheet }
 
 pub view Help(on.close) {
@@ -45,10 +45,10 @@ fn look_up(query: Str) -> Text {
   word = unicode.trim(query).lower_ascii()
   shown = word.upper_ascii()
   if word.is_empty() { return "It knows short, everyday words, but no names." }
-  if not lexicon.is_word(word) { return "No, it doesn’t know {shown}." }
-  if lexicon.is_watery(word) {
-    "Yes, and {shown} is watery."
-  } else {
-    "Yes, but {shown} isn’t watery."
+  match lookup.judge(word) {
+    :watery => "Yes, and {shown} is watery."
+    :dry => "Yes, but {shown} isn’t watery."
+    :unknown => "No, it doesn’t know {shown}."
+    :needless => "No, but {shown} hides in no tray, so you’ll never need it."
   }
 }

@@ -1,4 +1,5 @@
 import test_tabs { css, open_tab }
+import ./lexicon
 
 test "the help says which words the river knows" with test_tabs {
   tab = open_tab("/")

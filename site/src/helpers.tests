@@ -1,4 +1,5 @@
 import test_tabs { BrowserTab, css }
+import ./levels
 import ./puzzle { Puzzle }
 import ./street { Street }
 
@@ -31,3 +32,26 @@ pub fn houses(tab: BrowserTab) -> Text {
 }
 
 pub fn message(tab: BrowserTab) -> Text { tab.texts(css(".message")).join("") }
+
+pub fn runs_across(left: Str, right: Str) -> List<Text> {
+  var runs = List<Text>()
+  for start in 0..left.size {
+    for end in 1..=right.size { runs.push(left[start..] + right[..end]) }
+  }
+
+  runs
+}
+
+pub fn runs_in_trays() -> Set<Text> {
+  var runs = Set<Text>()
+  for number in 1..=levels.count {
+    (tray, _) = levels.layout(number)
+    for left in tray {
+      for right in tray.filter(other => other != left) {
+        for letters in runs_across(left, right) { runs.add(letters) }
+      }
+    }
+  }
+
+  runs
+}

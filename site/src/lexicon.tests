@@ -1,3 +1,4 @@
+import ./helpers { runs_across, runs_in_trays }
 import ./levels
 import ./wall { hidden_word, length_of }
 
@@ -39,15 +40,6 @@ const rare_text: Str = embed "golden/rare.txt"
 const excused = Set.of(word_list(barred_text) + word_list(rare_text))
 const everyday = Set.of(word_list(spelled_text).filter(word => not excused.has(word)))
 
-fn runs_across(left: Str, right: Str) -> List<Text> {
-  var runs = List<Text>()
-  for start in 0..left.size {
-    for end in 1..=right.size { runs.push(left[start..] + right[..end]) }
-  }
-
-  runs
-}
-
 test "every everyday word across two words of a tray counts, and none loses to a shorter one" {
   var met = Set<Text>(), missed = Set<Text>()
   for number in 1..=levels.count {
@@ -76,20 +68,6 @@ test "names, abbreviations and coarse words stay out" {
 
 // The known words that hide in a tray, and that were read by hand and judged not to be watery.
 const dry_text: Str = embed "golden/dry.txt"
-
-fn runs_in_trays() -> Set<Text> {
-  var runs = Set<Text>()
-  for number in 1..=levels.count {
-    (tray, _) = levels.layout(number)
-    for left in tray {
-      for right in tray.filter(other => other != left) {
-        for letters in runs_across(left, right) { runs.add(letters) }
-      }
-    }
-  }
-
-  runs
-}
 
 test "every word that hides in a tray is watery, unless it has been judged to be dry" {
   dry = Set.of(word_list(dry_text))
