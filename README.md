@@ -73,6 +73,9 @@ MATH, may count. This is how far that was checked:
 - Words that hide in no tray weren't checked. The game has no full dictionary, so **How to play** may
   not know even a common one, such as FAMILY.
 
+If a word that's looked up is unknown, and runs across no two different words of any tray, in either
+order, **How to play** says that it hides in no tray and you'll never need it.
+
 ## What's proved, and what's tested
 
 Proved, for all words, trays and streets:
@@ -99,6 +102,8 @@ Proved, for all words, trays and streets:
 - **Hints.** There's a hint just when the street isn't complete. It gives a missing house of a
   complete street that keeps the most of your houses, and the word that's credited beside it there.
   From any street, dowsing and choosing the hint's word, at most once for each lot, completes it.
+- **Looking up a word.** It's found to hide in no tray just when it's unknown, and runs across no two
+  different words of any of the 100 trays. A known word is found to be watery or dry, by the lists.
 - **Saves.** Recording a move keeps that street's houses, makes it the current one, and changes no
   other street's record. Nothing that's recorded lowers any river's best result. A sound save with a
   street in it reads back as it was written, and opening a recorded street puts every house back on
@@ -116,6 +121,7 @@ that one with a cellar and a complete street is never refused. That all 100 pass
 Only tested:
 
 - Reading the word lists, and which words count or are watery, as above.
+- Trimming and lowering the case of a word that's looked up, and wording the answer.
 - That each street has the name, tray and cellars that it was published with, and that the houses
   which first won its star still complete it.
 - What's kept of a damaged save, and the tally of rivers and stars.
@@ -140,7 +146,7 @@ Only tested:
 |-|-|
 | `lexicon`, `wall`, `puzzle`, `street`, `choice`, `river` | The rules |
 | `charts`, `surveys`, `levels` | The 100 streets |
-| `dowsing`, `narration` | Hints and messages |
+| `dowsing`, `narration`, `lookup` | Hints, messages, and looking up a word |
 | `progress`, `salvage` | What's saved, and reading it back |
 | `game` | The state, and the moves |
 | `app`, `tray`, `crane`, `ending`, `atlas`, `help` | The views |

@@ -13,8 +13,36 @@ pub fn judge(word: Str) -> Verdict {
   // Nobody is told that they'll never need a word which a tray hides.
   claim if can_come_up(word) { result != :needless }
 
-  if not lexicon.is_word(word) { return :unknown }
+  if not lexicon.is_word(word) {
+    return if hides_in_a_tray(word) { :unknown } else { :needless }
+  }
+
   if lexicon.is_watery(word) { :watery } else { :dry }
+}
+
+fn hides_in_a_tray(word: Str) -> Bool {
+  claim result == can_come_up(word)
+
+  for number in 1..=levels.count {
+    (tray, _) = levels.layout(number)
+    if tray.any(left => tray.any(right => left != right and hides_in(word, left, right))) {
+      return true
+    }
+  }
+
+  false
+}
+
+fn hides_in(word: Str, left: Str, right: Str) -> Bool {
+  claim result == crosses(word, left, right)
+
+  for wall in 1..min(word.size, left.size + 1) {
+    if left.bytes.ends_with(word.bytes[..wall]) and right.bytes.starts_with(word.bytes[wall..]) {
+      return true
+    }
+  }
+
+  false
 }
 
 // The word runs across two different words of some street's tray.
