@@ -150,3 +150,30 @@ test "a finger lifts a word without moving, and a slow tap that slides builds it
   tab.finger_up()
   expect houses(tab) == "EXTRA INK - -"
 }
+
+type Gesture = sliding_click | double_click | enter | tap | slow_tap | slow_sliding_tap
+
+test "a hint's word goes to the hint's lot, whichever way it's chosen" {
+  set_time_limit(120s)
+  gesture = Gesture.all[each(0..Gesture.all.size)]
+  tab = open_blank_tab()
+  tab.add_touch_screen()
+  tab.set_reduced_motion(true)
+  tab.visit("/")
+  choose(tab, "ITEM PONY INK")
+  tab.click("Dowse for a hint")
+  match gesture {
+    :sliding_click => press_and_slide(tab, "INK", 10.0, 20.0, [(8, 0)])
+    :double_click => tab.double_click("INK")
+    :enter => tab.press_in("INK", "enter")
+    :tap => tab.tap("INK")
+    :slow_tap | :slow_sliding_tap => {
+      tab.finger_down("INK", 10.0, 10.0)
+      wait(600ms)
+      if gesture == :slow_sliding_tap { tab.finger_move("INK", 15.0, 10.0) }
+      tab.finger_up()
+    }
+  }
+
+  expect houses(tab) == "EXTRA INK PONY -"
+}
