@@ -12,7 +12,7 @@ It has been tried only in Chromium.
 
 - Choose a word in the tray to build it on the marked lot, or drag it to any lot. A finger rests on
   a word to lift it. Tab and Enter work too.
-- Choose a house, or its word in the tray, to take it down. Drag it onto another to swap them.
+- Choose a house, or its word in the tray, to take it down. Drag one house onto another to swap them.
 - A mouse press is a click if it's let go on the same word or house, and was never more than 12
   pixels from where it began. One that goes further is a drag, and so is one that slides a few
   pixels and ends off what it pressed. A double click counts once.
@@ -54,8 +54,8 @@ It has been tried only in Chromium.
 A word counts if it's in `site/src/words/known.txt`, which has about 8,700 of three to eight
 letters. Two-letter words don't count. `watery.txt` has the words for water, its places and motions,
 and what lives or floats in it. Those that are mostly used of other things, such as LAP, RUN and
-RUSH, are dry. To teach the game a word, add it to those lists, and to `site/src/golden/dry.txt` if
-it hides in a tray and isn't watery.
+RUSH, are dry. To teach the game a word, add it to `known.txt`, and to `watery.txt` if it's watery.
+A dry one that hides in a tray goes in `site/src/golden/dry.txt` too.
 
 An everyday word that hides across two words of a tray should count, with its ordinary endings.
 Names, abbreviations and coarse words stay out, though a short form that's said as a word, such as

@@ -13,8 +13,10 @@ data Press { word: Text, start: Point, button: Element?, is_mouse: Bool }
 pub var load: Text? = none
 pub var target: Int? = none
 
-// `dragging` starts sooner than a click ends, so a press is followed before it has a load.
+// `dragging` reports a mouse after a few pixels, but its word isn't lifted until it has strayed
+// past `click_radius`.
 var followed: Press? = none
+var has_strayed = false
 
 live drag = dragging.drag<Press>(
   on.lift: take_hold(value),
@@ -50,14 +52,16 @@ pub fn cancel() {
 
 fn take_hold(pressed: Press) {
   @followed = pressed
+  @has_strayed = false
   follow()
 }
 
 fn follow() {
   pressed = @followed else return
+  slide = (@drag.pointer.x - pressed.start.x).hypot(@drag.pointer.y - pressed.start.y)
+  if slide > click_radius { @has_strayed = true }
+  if pressed.is_mouse and not @has_strayed { return }
   if @load is none {
-    slide = (@drag.pointer.x - pressed.start.x).hypot(@drag.pointer.y - pressed.start.y)
-    if pressed.is_mouse and slide <= click_radius { return }
     @load = pressed.word
     prevent_click()
   }
@@ -83,8 +87,11 @@ fn drop() {
   pressed = @followed else return
 
   // The browser sends a click to the button itself, and counts a double one.
-  is_click = @load is none and element_at(@drag.pointer) == pressed.button
-  if not is_click { put_down(pressed.word) }
+  is_click = not @has_strayed and element_at(@drag.pointer) == pressed.button
+
+  // A slow tap drops the word as well, unless that would end the hint that the tap is answering.
+  is_drop = not is_click or (not pressed.is_mouse and game.hint is none)
+  if is_drop { put_down(pressed.word) }
   let_go()
 }
 
