@@ -22,7 +22,11 @@ It has been tried only in Chromium.
 - A river is as deep as its hidden words have letters. Any complete street wins, and a tray's
   deepest earns a star, even if the hints built it.
 - **Start over**, **Dig deeper** and **Build it again** go back to the given house at once, with no
-  undo. A star stays, but the houses that won it aren't kept.
+  undo. A star stays, and so does all that's in the notebook.
+- **Notebook** shows the pairs and rivers that you've found on this street. Opening and closing it
+  changes nothing, not even a hint.
+- Where the picture is too wide for the screen, a strip under it shows the whole street: each lot's
+  word, the marked lot and the flooded cellars. It's only to look at.
 - **Rivers** opens any street, and **How to play** can look up a word. The browser keeps your progress.
 
 ## The rules
@@ -48,6 +52,29 @@ It has been tried only in Chromium.
    aside as unread, and nothing is recovered from it.
 9. Tabs that are on the same street show the same houses. If one has slept through another's moves,
    your first move there brings it up to date, and does nothing else.
+
+## The notebook
+
+1. A street's notebook holds just the pairs and complete streets that have stood on it, however they
+   got there. A pair is two words on neighboring lots, in their order. No move, reload or other tab
+   takes one away. Tabs share the notebook, and add to it.
+2. It never gives the puzzle away. Beyond its two totals, of the tray's joins and rivers, neither it
+   nor a mark tells anything of a pair that isn't noted.
+3. It never misleads. Each word, mark and depth is what building those houses would give, by the
+   words that the game knows today.
+4. A pair is a join if it would flood any cellar of the street, and otherwise a dead end. Both lists
+   are alphabetical. A join has the word that each demand would credit, taking the demands from the
+   spring, once each, and naming each word once.
+5. An unbuilt word is marked for the marked lot. It's "dry" if either pair that it would make is
+   noted and wouldn't flood that cellar. It's "floods" if it would make a pair, and each is noted
+   and would flood its cellar. A marked word keeps its place, and can still be built.
+6. Each river is listed once, deepest first and then alphabetically. Choosing one is a move, which
+   replaces the standing houses with its own and ends any hint.
+7. Houses that a save has standing are noted as soon as the page shows them, which is how an older
+   save's notebooks start. Its results stay, even where no river is noted.
+8. A saved entry is dropped from the notebook if it can't be read, has a word twice or from outside
+   the tray, or is a river that isn't complete. That costs nothing else, and a wholly bad notebook
+   costs no houses or results. A river that's kept brings its pairs with it.
 
 ## The words
 
