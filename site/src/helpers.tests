@@ -1,5 +1,7 @@
 import test_tabs { BrowserTab, css }
 import ./levels
+import ./lexicon { word_list }
+import ./pairs { Pair }
 import ./puzzle { Puzzle }
 import ./street { Street }
 
@@ -15,6 +17,12 @@ pub fn street_of(words: Str) -> Street {
 }
 
 pub fn spelled(street: Street) -> Text { street.lots.map(house => house else "-").join(" ") }
+
+// Reads a list such as "extra ink, ink item".
+pub fn pair_list(text: Str) -> List<Pair> {
+  words = word_list(text.replace(",", ""))
+  List.filled_by(words.size / 2, at => (words[2 * at], words[2 * at + 1]))
+}
 
 pub fn choose(tab: BrowserTab, words: Str) {
   for word in words.words() { tab.click(word) }

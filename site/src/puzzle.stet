@@ -75,7 +75,7 @@ spec fn credited_letters(row: [Text], demands: [Demand], at: Int) -> Int {
   hidden_word(row[at], row[at + 1], demands[at])?.word.size else 0
 }
 
-fn depth(row: [Text], demands: [Demand]) -> Int {
+pub fn depth(row: [Text], demands: [Demand]) -> Int {
   claim result == depth_of(row, demands)
 
   var letters = 0
