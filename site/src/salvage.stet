@@ -2,6 +2,7 @@
 // part that can't be read mustn't cost the player the rest.
 import json { Json, RawJson, try_decode }
 import ./levels { Number }
+import ./notes { Notes, PairEntry, RiverEntry }
 import ./progress { Progress, Standing }
 
 type Object = Map<Text, RawJson>
@@ -51,6 +52,20 @@ fn stray_entries(text: Str) -> List<RawJson> {
   }
 
   entries
+}
+
+// Keeps each entry whose own text is intact. Returns none if nothing in the text can be read.
+pub fn read_notes(text: Str) -> Notes? {
+  claim every saved: Notes {
+    if json.spells(text, saved) { result == saved }
+  }
+
+  if try_decode<Notes>(text) is some(whole) { return whole }
+  records = text.split('{').list().map(piece => "\{{piece.cut('}').0}}")
+  pairs = records.filter_map(record => try_decode<PairEntry>(record))
+  rivers = records.filter_map(record => try_decode<RiverEntry>(record))
+  if pairs.is_empty() and rivers.is_empty() { return none }
+  Notes(pairs: pairs, rivers: rivers)
 }
 
 fn read_part<T: Json + Owned>(part: RawJson?) -> T? { try_decode<T>((try part).text()) }

@@ -136,3 +136,45 @@ test "a street whose record is intact is kept, whatever has happened to the text
 test "text that isn't a save gives nothing" {
   expect kept(each("", "nonsense", "[]", "23", "null")) == "nothing"
 }
+
+const note_entries: List<Text> = [
+  `{"street":1,"pair":["extra","ink"]}`,
+  `{"street":12,"pair":["salami","lava"]}`,
+  `{"street":1,"river":["wolf","ink","item","pony"]}`,
+]
+
+const sound_notes =
+  `{"pairs":[` + note_entries[..2].join(",") + `],"rivers":[` + note_entries[2] + `]}`
+
+fn kept_entries(text: Str) -> List<Text> {
+  noted = read_notes(text) else return []
+  noted.pairs.map(entry => json.encode(entry)) + noted.rivers.map(entry => json.encode(entry))
+}
+
+expect kept_entries(sound_notes) == note_entries
+
+test "an entry of a notebook that can't be read costs no other" {
+  bad = each(
+    "",
+    "7",
+    "null",
+    `"ink`,
+    `{}`,
+    `{"street":1,"pair":["ink"]}`,
+    `{"street":1,"river":[7]}`,
+  )
+  lost = note_entries[each(0..note_entries.size)]
+  expect kept_entries(sound_notes.replace(lost, bad)) == note_entries.filter(it => it != lost)
+}
+
+test "a wrong character or a cut spares each entry of a notebook that it isn't in" {
+  wrong = each("", "x", "7", " ", "é", `"`, `\`, ",", ":", "[", "]", `{`, `}`)
+  entry = note_entries[each(0..note_entries.size)]
+  for at in 0..sound_notes.size {
+    for damaged in [sound_notes[..at] + wrong, sound_notes[..at] + wrong + sound_notes[at + 1..]] {
+      if damaged.contains(entry) { expect kept_entries(damaged).has(entry) }
+    }
+  }
+}
+
+expect read_notes("nonsense") is none
