@@ -5,6 +5,7 @@ import ./crane
 import ./ending { Ending }
 import ./game
 import ./help { Help }
+import ./notebook_sheet { NotebookSheet }
 import ./scene/scene { Scene }
 import ./tray { Tray }
 
@@ -30,6 +31,7 @@ view Page() {
 }
 
 view Header() {
+  var is_notebook_open = false
   var is_atlas_open = false
   var is_help_open = false
 
@@ -39,6 +41,16 @@ view Header() {
       <h2>{game.place.river} <small>" Street {game.number} · {game.place.city}"</small></h2>
     </hgroup>
     <div class="menu">
+      <button
+        class="ghost"
+        aria-label="Notebook"
+        on.click={
+          game.refresh_notebook()
+          @is_notebook_open = true
+        }
+      >
+        <Icon name={icons.notebook_pen}/><span class="wide-only">"Notebook"</span>
+      </button>
       <button class="ghost" aria-label="Rivers" on.click={@is_atlas_open = true}>
         <Icon name={icons.map}/><span class="wide-only">"Rivers"</span>
       </button>
@@ -47,6 +59,7 @@ view Header() {
       </button>
     </div>
   </header>
+  if @is_notebook_open { <NotebookSheet on.close={@is_notebook_open = false}/> }
   if @is_help_open { <Help on.close={@is_help_open = false}/> }
   if @is_atlas_open { <Atlas on.close={@is_atlas_open = false}/> }
 }

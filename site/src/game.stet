@@ -4,13 +4,16 @@ import ./choice
 import ./dowsing { Hint, dowse }
 import ./levels
 import ./narration
+import ./notes { Notes }
 import ./progress { Progress, Standing }
 import ./river { River }
-import ./salvage { read_save }
+import ./salvage { read_notes, read_save }
 import ./street { Street }
 
 live saved =
   storage.slot("progress", Progress(), from_text: read_save, on.outside_change: catch_up())
+
+live saved_notes = storage.slot("notebooks", Notes(), from_text: read_notes)
 
 pub live progress = @saved.value
 
@@ -26,6 +29,8 @@ pub live place = levels.place(@number)
 pub live river = River.under(@street)
 pub live standing = Standing.of(@street)
 pub live open_lot = @street.next_empty(@cursor)
+pub live notebook = @saved_notes.value.notebook(@number, @street.puzzle)
+live is_noted = @saved_notes.value.has_noted(@number, @street)
 
 // Each move saves the whole street, so the one on the page must never fall behind the save.
 tested claim @street.lots == @progress.street(@number).lots
@@ -36,11 +41,21 @@ tested claim Int(@progress.best(@number)) >= Int(@standing)
 // A hint's lot is empty and marked for as long as the hint shows.
 tested claim if @hint is some(given) { @open_lot == given.lot }
 
+// Each pair or river that the page shows is in the notebook, however it came to be there.
+tested claim @is_noted
+
 // Saved houses can win without a move, as when the game has learned a word since they were built.
 task record_unsaved_win {
   run while Int(@standing) > Int(@progress.best(@number))
 
   save(@number, @street, @standing)
+}
+
+// A save from before there were notebooks has houses that no move has noted.
+task note_saved_houses {
+  run while not @is_noted
+
+  note(@number, @street)
 }
 
 pub fn choose_word(word: Str) {
@@ -79,6 +94,9 @@ pub fn ask_for_help() {
   }
 }
 
+// Takes up what other tabs have noted while this one was asleep.
+pub fn refresh_notebook() { @saved_notes.read_again() }
+
 fn without_house(lot: Int) -> Street {
   var cleared = copy @street
   cleared.take_down(lot)
@@ -88,6 +106,7 @@ fn without_house(lot: Int) -> Street {
 fn make_move(take built: Street, lot: Int, news: Str, offered: Hint? = none) {
   // A tab that was asleep may have missed a save. A move on a street that's out of date is dropped.
   seen = copy @street.lots
+  refresh_notebook()
   @saved.read_again()
   if @street.lots != seen { return }
 
@@ -95,6 +114,9 @@ fn make_move(take built: Street, lot: Int, news: Str, offered: Hint? = none) {
   @cursor = lot
   @message = news
   @hint = offered
+
+  // The notes go first, so that a tab which hears of these houses has nothing to add.
+  if not @is_noted { note(@number, @street) }
   save(@number, @street, @standing)
 }
 
@@ -106,6 +128,8 @@ fn catch_up() {
   @message = narration.changed_elsewhere
   @hint = none
 }
+
+fn note(current: levels.Number, built: Street) { @saved_notes.change(it => it.note(current, built)) }
 
 fn save(current: levels.Number, built: Street, earned: Standing) {
   @saved.change(it => it.record(current, built.lots, earned))

@@ -39,6 +39,11 @@ pub fn houses(tab: BrowserTab) -> Text {
   words.join(" ")
 }
 
+pub fn go_to_street(tab: BrowserTab, number: levels.Number) {
+  tab.click("Rivers")
+  tab.click(css(".entry[aria-label^='Street {number},']"))
+}
+
 pub fn message(tab: BrowserTab) -> Text { tab.texts(css(".message")).join("") }
 
 pub fn runs_across(left: Str, right: Str) -> List<Text> {
