@@ -2,6 +2,7 @@ import icons { Icon }
 import ./clicks { is_single }
 import ./game
 import ./levels
+import ./narration
 
 // Takes the tray's place once the river reaches the harbor.
 pub view Ending() {
@@ -26,6 +27,7 @@ pub view Ending() {
         "None in this tray is deeper."
       }
     </p>
+    <p class="found">{narration.rivers_found(game.notebook)}</p>
     <div class="row">
       <button
         class="ghost"

@@ -6,6 +6,7 @@ import ./levels
 import ./narration
 import ./notes { Notes }
 import ./progress { Progress, Standing }
+import ./puzzle { Row }
 import ./river { River }
 import ./salvage { read_notes, read_save }
 import ./street { Street }
@@ -77,6 +78,8 @@ pub fn build(word: Str, lot: Int) {
 }
 
 pub fn start_over() { make_move(Street(@street.puzzle), 0, narration.opening) }
+
+pub fn choose_river(row: Row) { make_move(Street.built_as(@street.puzzle, row), 0, narration.opening) }
 
 pub fn visit(next: levels.Number) {
   @saved.read_again()

@@ -1,5 +1,6 @@
 // What the game says about each move. It's also how someone who can't see the picture follows it.
 import ./dowsing { Hint }
+import ./notebook { Notebook }
 import ./street { Street }
 import ./wall { Demand, hidden_word }
 
@@ -21,6 +22,10 @@ pub fn cleared(lot: Int) -> Text { "Choose a word for lot {lot + 1}." }
 pub fn dowsed(hint: Hint) -> Text {
   "The dowsing rod dips. The right word on lot {hint.lot + 1} would help to hide "
     + "{hint.hidden.upper_ascii()}."
+}
+
+pub fn rivers_found(notebook: Notebook) -> Text {
+  "Rivers found: {notebook.rivers.size} of {notebook.puzzle.solutions.size}"
 }
 
 fn shared_wall(street: Street, cellar: Int) -> Text? {

@@ -23,9 +23,29 @@ p, ul, li { margin: 0; padding: 0; list-style: none; }
 h3 { display: flex; align-items: center; gap: 0.45rem; margin: 0; color: var(--blue-ink); font: 700 1.2rem / var(--line) var(--font-heading); }
 .parched { color: #8c3f2b; }
 .place { margin-block: calc(-1 * var(--line)); text-align: end; }
-.place, .blank, i { color: var(--pencil); font-style: italic; }
+.place, .remark, i { color: var(--pencil); font-style: italic; }
 
 b, mark { font-weight: 700; letter-spacing: 0.03em; }
 mark { padding: 0.05em 0.3em; border-radius: 4px; background: var(--lamp); color: var(--ink); }
+
+.river {
+  display: flex;
+  flex-wrap: wrap;
+  justify-content: space-between;
+  gap: 0 1rem;
+  width: 100%;
+  min-height: 0;
+  padding: 0 0.5rem;
+  border-radius: 7px;
+  background: rgb(28 143 191 / 0.16);
+  box-shadow: inset 0 0 0 1.5px var(--paper);
+  color: var(--blue-ink);
+  font: inherit;
+  cursor: pointer;
+}
+
+.river:hover { background: var(--water-light); }
+.river:focus-visible { outline: 2px solid var(--blue-ink); outline-offset: -2px; }
+
 .joins li { padding-left: 1rem; text-indent: -1rem; }
 .dead-ends { columns: 8.2rem; column-gap: 0.5rem; color: var(--pencil); font-size: 0.875rem; }

@@ -1,17 +1,50 @@
 // The notebook of the street that's being played.
 import icons { Icon }
+import ./clicks { is_single }
 import ./game
+import ./narration
 import ./pairs { Pair, credits, joins_of }
+import ./puzzle { depth }
 import ./sheet { Sheet }
 
 pub view NotebookSheet(on.close) {
   <Sheet title="Notebook" on.close={on.close()}>
     <div class="leaf">
       <p class="place">"{game.place.river}, street {game.number}"</p>
+      <Rivers on.choose={on.close()}/>
       <Joins/>
       <DeadEnds/>
     </div>
   </Sheet>
+}
+
+view Rivers(on.choose) {
+  <section>
+    <h3><Icon name={icons.sailboat}/>{narration.rivers_found(game.notebook)}</h3>
+    if game.notebook.rivers.is_empty() {
+      <p class="remark">"Each street that reaches the harbor will be kept here."</p>
+    } else {
+      <ul>
+        for row in game.notebook.rivers key row.join(" ") {
+          <li>
+            <button
+              class="river plain"
+              on.click={
+                if is_single(event) {
+                  game.choose_river(row)
+                  on.choose()
+                }
+              }
+            >
+              <b>{row.join(" ").upper_ascii()}</b>
+              <i>" {depth(row, game.street.puzzle.demands)} letters deep"</i>
+            </button>
+          </li>
+        }
+      </ul>
+      <p class="remark">"Choose a river to put its houses back."</p>
+    }
+  </section>
 }
 
 view Joins() {
@@ -21,7 +54,7 @@ view Joins() {
   <section>
     <h3><Icon name={icons.droplet}/>"Joins found: {@joins.size} of {@total}"</h3>
     if @joins.is_empty() {
-      <p class="blank">"Neighbors that could flood a cellar will be noted here."</p>
+      <p class="remark">"Neighbors that could flood a cellar will be noted here."</p>
     } else {
       <ul class="joins">
         for pair in @joins key pair { <Join pair={pair}/> }
@@ -50,7 +83,7 @@ view DeadEnds() {
   <section>
     <h3 class="parched"><Icon name={icons.droplet_off}/>"Dead ends"</h3>
     if @dead_ends.is_empty() {
-      <p class="blank">"None so far."</p>
+      <p class="remark">"None so far."</p>
     } else {
       <ul class="dead-ends">
         for pair in @dead_ends key pair { <li>{spelled(pair)}</li> }

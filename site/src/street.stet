@@ -1,5 +1,5 @@
 // What the player has built so far.
-import ./puzzle { Puzzle }
+import ./puzzle { Puzzle, Row }
 
 pub type Street { pub readonly puzzle: Puzzle, pub readonly lots: List<Text?> }
   claim @lots.size == @puzzle.lot_count()
@@ -43,6 +43,13 @@ pub fn Street.restored(puzzle: Puzzle, saved: [Text?]) -> Street {
   }
 
   street
+}
+
+pub fn Street.built_as(puzzle: Puzzle, row: Row) -> Street {
+  require puzzle.solutions.has(row)
+  claim identical(result.puzzle, puzzle) and result.is_built_as(row)
+
+  Street { puzzle, lots: row.map(word => some(word)) }
 }
 
 // Every lot has a house, and they're the words of this row.
