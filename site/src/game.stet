@@ -119,7 +119,7 @@ fn make_move(take built: Street, lot: Int, news: Str, offered: Hint? = none) {
   @hint = offered
 
   // The notes go first, so that a tab which hears of these houses has nothing to add.
-  if not @is_noted { note(@number, @street) }
+  if not @is_noted or @saved_notes.has_failed { note(@number, @street) }
   save(@number, @street, @standing)
 }
 

@@ -1,4 +1,4 @@
-import test_tabs { BrowserTab, css, open_tab }
+import test_tabs { BrowserTab, css, open_blank_tab, open_tab }
 import ./helpers { choose, go_to_street, houses }
 
 with test_tabs
@@ -112,4 +112,124 @@ test "a river that the hints built counts, and replaces any houses when it's cho
   expect houses(tab) == "EXTRA INK ITEM PONY" and tab.is_visible("Rivers found: 1 of 2")
   tab.click("Rivers")
   expect tab.is_visible("Street 1, The Walbrook, at its deepest")
+}
+
+fn open_save(visits: [Text], notebooks: Str? = none) -> BrowserTab {
+  tab = open_blank_tab()
+  tab.set_reduced_motion(true)
+  tab.store(:local, "progress", `{"current":1,"visits":[` + visits.join(",") + `]}`)
+  tab.store(:local, "notebooks", notebooks)
+  tab.visit("/")
+  tab
+}
+
+fn tally(tab: BrowserTab) -> List<Text> {
+  tab.click("Rivers")
+  tab.texts(css(".tally span"))
+}
+
+test "an older save's notebooks start from its houses, and its stars stay" {
+  set_time_limit(120s)
+  tab = open_save([
+    `[1,{"lots":["wolf","ink","item","pony"],"best":"deepest"}]`,
+    `[2,{"lots":["model",null,null,null],"best":"deepest"}]`,
+    `[3,{"lots":[null,null,"paste","amber"],"best":"buried"}]`,
+  ])
+
+  // The first move clears the street, before the notebook has ever been opened.
+  if each(false, true) {
+    tab.click("Dig deeper")
+    tab.reload()
+  }
+
+  expect look(tab) == [
+    "Rivers found: 1 of 2",
+    "WOLF INK ITEM PONY 12 letters deep",
+    "Joins found: 3 of 10",
+    "INK ITEM: KITE (any word)",
+    "ITEM PONY: TEMPO (any word)",
+    "WOLF INK: FIN (watery), FINK (any word)",
+    "Dead ends",
+  ]
+
+  go_to_street(tab, 2)
+  expect look(tab) == ["Rivers found: 0 of 3", "Joins found: 0 of 12", "Dead ends"]
+  go_to_street(tab, 3)
+  tab.click("Start over")
+  expect look(tab, part: ".joins b") == ["PASTE AMBER"]
+  expect tally(tab) == ["2 of 100 flowing", "2 at full depth"]
+}
+
+const extra_wolf = "EXTRA WOLF: RAW (any word)"
+
+test "two tabs add to one notebook" {
+  set_time_limit(120s)
+  tabs = [open_tab("/"), open_tab("/")]
+  choose(tabs[0], "INK INK")
+  choose(tabs[1], "WOLF WOLF")
+  for tab in tabs {
+    expect look(tab, part: ".leaf li") == [extra_ink, extra_wolf]
+    tab.reload()
+    expect look(tab, part: ".leaf li") == [extra_ink, extra_wolf]
+  }
+}
+
+test "a tab that slept through another's notes adds to them" {
+  set_time_limit(120s)
+  awake = open_tab("/", browser: "another")
+  asleep = open_tab("/")
+  choose(awake, "INK INK")
+  for key in awake.stored_keys(:local) {
+    asleep.store(:local, key, awake.stored(:local, key), is_heard: false)
+  }
+
+  if each(false, true) { expect look(asleep, part: ".leaf li") == [extra_ink] }
+  choose(asleep, "WOLF WOLF")
+  expect look(asleep, part: ".leaf li") == [extra_ink, extra_wolf]
+  asleep.reload()
+  expect look(asleep, part: ".leaf li") == [extra_ink, extra_wolf]
+}
+
+const starred = `[1,{"lots":["extra",null,null,null],"best":"deepest"}]`
+
+test "bad entries in a save cost nothing else" {
+  entries = [`"extra","ink"`, `"ink","ink"`, `"extra","taco"`, each(`"ink","ink"`, `"wo`)]
+  saved_pairs = entries.map(words => `{"street":1,"pair":[` + words + `]}`).join(",")
+  river = `{"street":1,"river":["extra","item","pony","ink"]}`
+  tab = open_save([starred], notebooks: `{"pairs":[` + saved_pairs + `],"rivers":[` + river + `]}`)
+  expect look(tab) == ["Rivers found: 0 of 2", "Joins found: 1 of 10", extra_ink, "Dead ends"]
+  expect houses(tab) == "EXTRA - - -" and tally(tab)[1] == "1 at full depth"
+}
+
+test "a wholly bad notebook costs no houses or results, and starts again" {
+  set_time_limit(120s)
+  visit = starred.replace(`"extra",null`, `"extra","ink"`)
+  tab = open_save([visit], notebooks: each("nonsense", `{"pairs":7,"rivers":[`))
+  expect houses(tab) == "EXTRA INK - -"
+  choose(tab, "INK WOLF WOLF")
+  tab.reload()
+  expect look(tab, part: ".leaf li") == [extra_ink, extra_wolf]
+  expect tally(tab)[1] == "1 at full depth"
+}
+
+test "entries from before the game knew VERGED are judged by today's words" {
+  river = `{"street":23,"river":["edge","dent","easel","verge","niece","dingo","ring"]}`
+  pair = `{"street":23,"pair":["verge","dingo"]}`
+  tab = open_save([starred], notebooks: `{"pairs":[` + pair + `],"rivers":[` + river + `]}`)
+  go_to_street(tab, 23)
+  noted = look(tab)
+  expect noted[..2]
+    == ["Rivers found: 1 of 18", "EDGE DENT EASEL VERGE NIECE DINGO RING 33 letters deep"]
+  expect noted.any(line => line.starts_with("VERGE DINGO: ") and line.contains("VERGED ("))
+}
+
+test "notes that couldn't be saved are kept, and saved once there's room" {
+  tab = open_tab("/")
+  tab.set_storage_full(true)
+  choose(tab, "INK INK WOLF WOLF")
+  expect look(tab, part: ".leaf li") == [extra_ink, extra_wolf]
+  tab.set_storage_full(false)
+  tab.click("Start over")
+  tab.reload()
+  expect look(tab, part: ".leaf li") == [extra_ink, extra_wolf]
 }
