@@ -41,7 +41,7 @@ task scroll_at_edges {
 pub fn press(word: Str, event: PointerEvent) {
   start = Point { x: event.client_x, y: event.client_y }
   is_mouse = not event.touch and not event.pen
-  @drag.begin(Press { word, start, button: element_at(start), is_mouse }, event.handle)
+  @drag.begin(Press { word, start, button: button_at(start), is_mouse }, event.handle)
 }
 
 pub fn cancel() {
@@ -87,7 +87,7 @@ fn drop() {
   pressed = @followed else return
 
   // The browser sends a click to the button itself, and counts a double one.
-  is_click = not @has_strayed and element_at(@drag.pointer) == pressed.button
+  is_click = not @has_strayed and button_at(@drag.pointer) == pressed.button
 
   // A slow tap drops the word as well, unless that would end the hint that the tap is answering.
   is_drop = not is_click or (not pressed.is_mouse and game.hint is none)
@@ -111,7 +111,10 @@ fn let_go() {
   @target = none
 }
 
-fn element_at(point: Point) -> Element? { document.element_from_point(point.x, point.y) }
+// A word and its mark are parts of one button.
+fn button_at(point: Point) -> Element? {
+  (try document.element_from_point(point.x, point.y)).closest("button")
+}
 
 pub view Load() {
   if @load is some(word) {

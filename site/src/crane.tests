@@ -66,7 +66,8 @@ test "a word that's dragged away and brought back isn't built" {
 
 test "a press within a word or a house is a click just when it never strays past 12 pixels" {
   set_time_limit(120s)
-  (control, clicked) = each(("INK", "EXTRA INK - -"), ("Lot 1: EXTRA", "- - - -"))
+  ink = css(".tile", showing: "INK")
+  (control, clicked) = each((ink, "EXTRA INK - -"), ("Lot 1: EXTRA", "- - - -"))
   var slides: List<Slide> = [[(0, -12)], [(12, 1)], [(-8, 8)], [(9, 9)], [(-13, 0), (0, 0)]]
   var dice = random.new(u64(control.size))
   for _ in 0..12 {

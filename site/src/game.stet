@@ -79,7 +79,9 @@ pub fn build(word: Str, lot: Int) {
 
 pub fn start_over() { make_move(Street(@street.puzzle), 0, narration.opening) }
 
-pub fn choose_river(row: Row) { make_move(Street.built_as(@street.puzzle, row), 0, narration.opening) }
+pub fn choose_river(row: Row) {
+  make_move(Street.built_as(@street.puzzle, row), 0, narration.opening)
+}
 
 pub fn visit(next: levels.Number) {
   @saved.read_again()
@@ -132,7 +134,9 @@ fn catch_up() {
   @hint = none
 }
 
-fn note(current: levels.Number, built: Street) { @saved_notes.change(it => it.note(current, built)) }
+fn note(current: levels.Number, built: Street) {
+  @saved_notes.change(it => it.note(current, built))
+}
 
 fn save(current: levels.Number, built: Street, earned: Standing) {
   @saved.change(it => it.record(current, built.lots, earned))

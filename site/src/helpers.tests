@@ -25,7 +25,7 @@ pub fn pair_list(text: Str) -> List<Pair> {
 }
 
 pub fn choose(tab: BrowserTab, words: Str) {
-  for word in words.words() { tab.click(word) }
+  for word in words.words() { tab.click(css(".tile .word", text: word)) }
 }
 
 // Reads the street from its lots' labels, with a dash for an empty lot.

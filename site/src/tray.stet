@@ -1,18 +1,32 @@
+import icons { Icon }
 import ./clicks { is_single }
 import ./crane
 import ./game
+import ./marks
 
 // A word keeps its place in the tray when it's built, so that the others don't jump about.
 pub view Tray() {
   <div class="tray" role="group" aria-label="Tray of words">
     for word in game.street.puzzle.tray {
+      shown = word.upper_ascii()
+      mark = if game.open_lot is some(lot) {
+        marks.mark(game.street, game.notebook.pairs, word, lot)
+      } else {
+        none
+      }
       <button
         class="tile plain"
+        aria-label={mark.map(it => "{shown}, {it.name}")}
         aria-pressed={game.street.lot_of(word) is not none}
         on.pointerdown={crane.press(word, event)}
         on.click={if is_single(event) { game.choose_word(word) }}
       >
-        {word.upper_ascii()}
+        <span class="word">{shown}</span>
+        if mark is some(known) {
+          <span class="mark {known.name}">
+            <Icon name={if known == :dry { icons.x } else { icons.droplet }}/>{known.name}
+          </span>
+        }
       </button>
     }
   </div>
