@@ -48,4 +48,4 @@ mark { padding: 0.05em 0.3em; border-radius: 4px; background: var(--lamp); color
 .river:focus-visible { outline: 2px solid var(--blue-ink); outline-offset: -2px; }
 
 .joins li { padding-left: 1rem; text-indent: -1rem; }
-.dead-ends { columns: 8.2rem; column-gap: 0.5rem; color: var(--pencil); font-size: 0.875rem; }
+.dead-ends { columns: 7.75rem; column-gap: 0.5rem; color: var(--pencil); font-size: 0.875rem; }

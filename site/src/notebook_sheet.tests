@@ -1,5 +1,8 @@
+import json
 import test_tabs { BrowserTab, css, open_blank_tab, open_tab }
 import ./helpers { choose, go_to_street, houses }
+import ./levels
+import ./notes { Notes, PairEntry, RiverEntry }
 
 with test_tabs
 
@@ -232,4 +235,28 @@ test "notes that couldn't be saved are kept, and saved once there's room" {
   tab.click("Start over")
   tab.reload()
   expect look(tab, part: ".leaf li") == [extra_ink, extra_wolf]
+}
+
+// The largest save that play can make, with every pair and river of every street.
+fn full_notes() -> Notes {
+  var all_pairs = List<PairEntry>(), all_rivers = List<RiverEntry>()
+  for street in 1..=levels.count {
+    full = levels.puzzle_for(street)
+    all_pairs += pairs.pairs_of(full.tray).map(pair => PairEntry { street, pair })
+    all_rivers += full.solutions.map(river => RiverEntry { street, river })
+  }
+
+  Notes(pairs: all_pairs, rivers: all_rivers)
+}
+
+test "on a phone, all 132 pairs of street 12 can be read without scrolling sideways" {
+  set_time_limit(120s)
+  tab = open_save([starred], notebooks: json.encode(full_notes()))
+  tab.resize(390, 760)
+  go_to_street(tab, 12)
+  tab.click("Notebook")
+  expect tab.is_visible("Joins found: 9 of 9") and tab.is_visible("Rivers found: 1 of 1")
+  expect tab.count(css(".joins li")) == 9 and tab.count(css(".dead-ends li")) == 123
+  expect not tab.overflows_horizontally(css("html, dialog, .leaf, .leaf ul, .leaf li, .river"))
+  expect tab.bounding_boxes(css(".leaf li")).all(box => 0.0 <= box.x <= 390.0 - box.width)
 }

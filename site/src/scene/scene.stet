@@ -7,6 +7,7 @@ import ../narration
 import ./house { EmptyLot, House }
 import ./landscape { Harbor, Landscape, Spring }
 import ./plan { Plan, height, sky_height }
+import ./strip { Strip }
 import ./underground { Underground }
 
 live plan = Plan.of(game.street)
@@ -15,6 +16,12 @@ live plan = Plan.of(game.street)
 live worksite = @plan.edges[game.open_lot else (game.river.reach() + 1)]
 
 pub view Scene() {
+  var is_too_wide = false
+
+  fn watch_width(frame: HTMLElement) {
+    ResizeObserver(_ => @is_too_wide = frame.scroll_width > frame.client_width).observe(frame)
+  }
+
   // On a narrow screen, only part of the street shows.
   task keep_worksite_in_view {
     restart on @worksite
@@ -25,7 +32,7 @@ pub view Scene() {
     frame.scroll_left = x - F64(frame.client_width) / 2.0
   }
 
-  <div id="scene" class="scene">
+  <div id="scene" class="scene" on.mount={watch_width(element)}>
     <div class="sky">
       <div class="stage" style.--width={@plan.width} style.--height={height}>
         <svg viewBox="0 {-sky_height} {@plan.width} {height}" aria-hidden="true">
@@ -51,6 +58,7 @@ pub view Scene() {
       </div>
     </div>
   </div>
+  if @is_too_wide { <Strip/> }
 }
 
 view Houses() {
