@@ -32,6 +32,18 @@ pub view Help(on.close) {
         "The longest word that suits a cellar counts, and each of its letters deepens the river. "
         "Every tray has a complete street, and its deepest can start from the house you’re given."
       </li>
+      <li>
+        <b>"Keep notes. "</b>
+        "Each street’s Notebook keeps every pair that you’ve built side by side. It’s a join if it "
+        "would flood any of the street’s cellars, and otherwise a dead end. Your rivers are there "
+        "too, and choosing one puts its houses back."
+      </li>
+      <li>
+        <b>"Read the marks. "</b>
+        "A word in the tray shows what your notes say of building it on the marked lot: “dry” if a "
+        "pair that it would make leaves its cellar dry, and “floods” if each one floods its "
+        "cellar. A word with no mark would have no neighbor there, or one that you haven’t tried."
+      </li>
     </ul>
     <label>
       "Does the river know a word?"

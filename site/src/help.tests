@@ -30,5 +30,13 @@ test "the help says when a word that it doesn't know can never come up" with tes
   expect tab.texts(css(".answer")) == [answer]
 }
 
+test "the help explains the notebook and its marks" with test_tabs {
+  tab = open_tab("/")
+  tab.click("How to play")
+  for term in ["Notebook", "join", "dead end", "“dry”", "“floods”"] {
+    expect tab.has_text(css("dialog li"), term)
+  }
+}
+
 // These are the help's own examples.
 expect ["tide", "damp", "otter", "raft"].all(lexicon.is_watery)
