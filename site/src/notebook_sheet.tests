@@ -1,4 +1,5 @@
 import json
+import random
 import test_tabs { BrowserTab, css, open_blank_tab, open_tab }
 import ./helpers { choose, go_to_street, houses }
 import ./levels
@@ -259,4 +260,38 @@ test "on a phone, all 132 pairs of street 12 can be read without scrolling sidew
   expect tab.count(css(".joins li")) == 9 and tab.count(css(".dead-ends li")) == 123
   expect not tab.overflows_horizontally(css("html, dialog, .leaf, .leaf ul, .leaf li, .river"))
   expect tab.bounding_boxes(css(".leaf li")).all(box => 0.0 <= box.x <= 390.0 - box.width)
+}
+
+test "after random play in two tabs, the notebook has just what was seen standing" {
+  set_time_limit(120s)
+  var dice = random.new(u64(each(1..=2)))
+  tabs = [open_tab("/"), open_tab("/")]
+  for tab in tabs { tab.set_reduced_motion(true) }
+
+  var seen_pairs = Set<Text>(), seen_rivers = Set<Text>()
+  for _ in 0..30 {
+    tab = tabs[dice.below(2)]
+    match if tab.count(css(".ending")) == 1 { 0 } else { dice.below(10) } {
+      0 | 1 => tab.press_in(css("#lot-{dice.below(4)}"), "enter")
+      2 => tab.reload()
+      3..=5 => for control in ["Dowse for a hint", "Build it for me"] {
+        tab.press_in(control, "enter")
+      }
+      else => tab.press_in(css(".tile:nth-child({dice.between(1, 5)})"), "enter")
+    }
+
+    standing = houses(tab)
+    words = standing.words().list()
+    for at in 1..words.size {
+      if words[at - 1] != "-" and words[at] != "-" { seen_pairs.add("{words[at - 1]} {words[at]}") }
+    }
+
+    if tab.count(css(".ending")) == 1 { seen_rivers.add(standing) }
+  }
+
+  expect seen_pairs.size > 3 and not seen_rivers.is_empty()
+  for tab in tabs {
+    expect look(tab, part: ".joins b, .dead-ends li").sorted() == seen_pairs.keys().sorted()
+    expect look(tab, part: ".river b").sorted() == seen_rivers.keys().sorted()
+  }
 }
