@@ -75,6 +75,9 @@ It has been tried only in Chromium.
 8. A saved entry is dropped from the notebook if it can't be read, has a word twice or from outside
    the tray, or is a river that isn't complete. That costs nothing else, and a wholly bad notebook
    costs no houses or results. A river that's kept brings its pairs with it.
+9. Notebooks are saved apart from houses and results, and are only added to. A bad entry that can be
+   read stays in the save unseen, since it may be a river from a version that knows more words. A
+   browser has no lock on a save, so if two tabs move within a few milliseconds, one's may be lost.
 
 ## The words
 
@@ -135,6 +138,18 @@ Proved, for all words, trays and streets:
   other street's record. Nothing that's recorded lowers any river's best result. A sound save with a
   street in it reads back as it was written, and opening a recorded street puts every house back on
   its lot. One that has never been opened starts as a new street.
+- **Noting** a street adds the pairs that stand on it, and its river if it's complete. It adds nothing
+  else, and takes nothing from any street's notebook.
+- **A notebook** has just its street's saved rivers that are complete, their pairs, and its saved
+  pairs of two different words of the tray. A noted pair is a join just when it would flood one of
+  the street's cellars, and otherwise a dead end. Both lists are alphabetical, with no pair twice.
+  The total of joins comes from a list that has each of the tray's once.
+- **What a notebook says.** A join has each word that a demand of the street would credit, with just
+  the demands that would. A river's depth is that of the river under its houses, and the street
+  that's made from it has just those houses. A sound save of the notebooks reads back as written.
+- **Marks.** An unbuilt word is "dry" just when building it would put a noted pair over a dry cellar.
+  It's "floods" just when it would have a neighbor, and each pair that it made would be noted and
+  over a flooded cellar. Swapping one untried neighbor for another never changes a mark.
 - A street's tray and cellars are chosen without the game's two tests of whether a word is known or
   watery. That they don't depend on the word lists in some other way is only tested.
 
@@ -151,17 +166,20 @@ Only tested:
 - Trimming and lowering the case of a word that's looked up, and wording the answer.
 - That each street has the name, tray and cellars that it was published with, and that the houses
   which first won its star still complete it.
-- What's kept of a damaged save, and the tally of rivers and stars.
+- What's kept of a damaged save or notebook, and the tally of rivers and stars.
+- The order of a notebook's rivers, and of a join's words and demands, and that none is there twice.
+- That the page notes only what has stood, in one tab or two, and from an older save.
 - Which of two equally near streets a hint leads to, and which lot it takes first.
 - That the hint button makes the moves that the proof follows, so that **Build it for me** gives the
   same street as choosing the hint's word. The two call one function.
 - That each move is saved with the result that it earned, in one tab or two, without replacing the
   rest of the save.
-- That the street on the page is the one that's saved, that any win it shows is on record, and that
-  a hint's lot is empty and marked. These are checked after every event of every page test.
-- All else that the page shows and does: drawing the lit letters, water and stars, messages,
-  telling a click from a drag, dragging, the keyboard and a phone's screen. A double click that
-  slides was only tried by hand.
+- That the street on the page is the one that's saved, that any win it shows is on record, that its
+  pairs and river are noted, and that a hint's lot is empty and marked. These are checked after every
+  event of every page test.
+- All else that the page shows and does: drawing the lit letters, water and stars, the notebook, its
+  marks and the strip, messages, telling a click from a drag, dragging, the keyboard and a phone's
+  screen. A double click that slides was only tried by hand.
 
 ## The code
 
@@ -174,11 +192,14 @@ Only tested:
 | `lexicon`, `wall`, `puzzle`, `street`, `choice`, `river` | The rules |
 | `charts`, `surveys`, `levels` | The 100 streets |
 | `dowsing`, `narration`, `lookup` | Hints, messages, and looking up a word |
-| `progress`, `salvage` | What's saved, and reading it back |
+| `pairs`, `notebook`, `marks` | The notebook's rules |
+| `progress`, `notes`, `salvage` | What's saved, and reading it back |
 | `game` | The state, and the moves |
-| `app`, `tray`, `crane`, `ending`, `atlas`, `help` | The views |
-| `scene/` | The picture |
+| `app`, `tray`, `crane`, `ending`, `atlas`, `help`, `notebook_sheet` | The views |
+| `scene/` | The picture, and its strip |
 
 The page uses Stet's look, icons, dialog and `extra/sortable/dragging`. It leaves out
 `extra/sortable`'s lists, which close up around a moved row, since a lot has to stay empty above its
 own cellars. It leaves out toasts, since the message about a move should stay until the next one.
+The notebook leaves out `extra/data_table`, since its lists are lines of text in a fixed order, and
+tabs, since its three lists read as one page.
