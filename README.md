@@ -15,14 +15,16 @@ It has been tried only in Chromium.
 - Choose a house, or its word in the tray, to take it down. Drag one house onto another to swap them.
 - A mouse press is a click if it's let go on the same word or house, and was never more than 12
   pixels from where it began. One that goes further is a drag, and so is one that slides a few
-  pixels and ends off what it pressed. A double click counts once.
+  pixels and ends off what it pressed. A double click counts once, except on **Undo**.
 - **Dowse for a hint** clears a lot and gives away a hidden word, and **Build it for me** then builds
   its house. While the hint shows, any word that you choose in the tray goes on that lot and ends
   the hint. If the word stood on another lot, that one is left empty.
 - A river is as deep as its hidden words have letters. Any complete street wins, and a tray's
   deepest earns a star, even if the hints built it.
-- **Start over**, **Dig deeper** and **Build it again** go back to the given house at once, with no
-  undo. A star stays, and so does all that's in the notebook.
+- **Start over**, **Dig deeper** and **Build it again** go back to the given house at once. A star
+  stays, and so does all that's in the notebook.
+- **Undo**, Ctrl+Z or Cmd+Z takes back your last move. The keys do nothing while Notebook, Rivers or
+  How to play is open.
 - **Notebook** shows the pairs and rivers that you've found on this street. Opening and closing it
   changes nothing, not even a hint.
 - Where the picture is too wide for the screen, a strip under it shows the whole street: each lot's
@@ -52,6 +54,21 @@ It has been tried only in Chromium.
    aside as unread, and nothing is recovered from it.
 9. Tabs that are on the same street show the same houses. If one has slept through another's moves,
    your first move there brings it up to date, and does nothing else.
+
+## Undo
+
+1. A move is whatever you do that changes the houses or the hint. Undo passes over anything else,
+   such as only marking another lot. Marking one while a hint shows ends the hint, so that's a move.
+2. Undo takes back moves one at a time, latest first, and never skips one. It puts back the houses,
+   the marked lot, the message and the hint as they were just before the move. There's no redo.
+3. The houses that it puts back are saved, so they're the ones that you find after a reload.
+4. It goes back as far as when you opened the street. A reload, or opening any street, even the same
+   one, leaves nothing to undo. The button then keeps its place, and is disabled.
+5. Every press counts, even the second of a double click.
+6. It never takes away a win, a star or anything in the notebook, even one that the move earned.
+7. Each tab undoes its own moves. Once another tab changes the street's houses, there's nothing to
+   undo, since going back would skip that tab's move. In a tab that slept through the change, Undo
+   brings it up to date and does nothing else.
 
 ## The notebook
 
