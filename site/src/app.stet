@@ -8,6 +8,7 @@ import ./help { Help }
 import ./notebook_sheet { NotebookSheet }
 import ./scene/scene { Scene }
 import ./tray { Tray }
+import ./undo_button { UndoButton }
 
 view Page() {
   <main
@@ -70,8 +71,12 @@ view Tools() {
       <Icon name={icons.wand_sparkles}/>
       if game.hint is none { "Dowse for a hint" } else { "Build it for me" }
     </button>
-    <button class="ghost" on.click={if is_single(event) { game.start_over() }}>
-      <Icon name={icons.rotate_ccw}/>"Start over"
-    </button>
+    // These two stay side by side when the row wraps.
+    <div class="tools">
+      <UndoButton/>
+      <button class="ghost" on.click={if is_single(event) { game.start_over() }}>
+        <Icon name={icons.rotate_ccw}/>"Start over"
+      </button>
+    </div>
   </div>
 }

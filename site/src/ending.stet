@@ -3,6 +3,7 @@ import ./clicks { is_single }
 import ./game
 import ./levels
 import ./narration
+import ./undo_button { UndoButton }
 
 // Takes the tray's place once the river reaches the harbor.
 pub view Ending() {
@@ -29,6 +30,7 @@ pub view Ending() {
     </p>
     <p class="found">{narration.rivers_found(game.notebook)}</p>
     <div class="row">
+      <UndoButton/>
       <button
         class="ghost"
         autofocus={following is none}

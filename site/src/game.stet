@@ -2,6 +2,7 @@
 import storage
 import ./choice
 import ./dowsing { Hint, dowse }
+import ./history { History, Position }
 import ./levels
 import ./narration
 import ./notes { Notes }
@@ -26,11 +27,15 @@ pub var hint: Hint? = none
 // The next word goes on the first empty lot from here on.
 var cursor = 0
 
+var history = History()
+
 pub live place = levels.place(@number)
 pub live river = River.under(@street)
 pub live standing = Standing.of(@street)
 pub live open_lot = @street.next_empty(@cursor)
 pub live notebook = @saved_notes.value.notebook(@number, @street.puzzle)
+pub live can_undo = @history.can_undo()
+live position = Position { lots: @street.lots, cursor: @cursor, message: @message, hint: @hint }
 live is_noted = @saved_notes.value.has_noted(@number, @street)
 
 // Each move saves the whole street, so the one on the page must never fall behind the save.
@@ -88,6 +93,7 @@ pub fn visit(next: levels.Number) {
   @number = next
   @street = @progress.street(next)
   make_move(@street, 0, narration.opening)
+  @history = History()
 }
 
 // The first call clears a lot and gives away its hidden word, and a second builds the house.
@@ -97,6 +103,13 @@ pub fn ask_for_help() {
   } else if dowse(@street) is some(found) {
     make_move(without_house(found.lot), found.lot, narration.dowsed(found), offered: found)
   }
+}
+
+pub fn undo() {
+  if was_out_of_date() { return }
+  earlier = @history.undo() else return
+  restored = Street.restored(@street.puzzle, earlier.lots)
+  show_and_save(restored, earlier.cursor, earlier.message, earlier.hint)
 }
 
 // Takes up what other tabs have noted while this one was asleep.
@@ -109,12 +122,21 @@ fn without_house(lot: Int) -> Street {
 }
 
 fn make_move(take built: Street, lot: Int, news: Str, offered: Hint? = none) {
-  // A tab that was asleep may have missed a save. A move on a street that's out of date is dropped.
+  if was_out_of_date() { return }
+  before = copy @position
+  show_and_save(built, lot, news, offered)
+  @history.record(before, @position)
+}
+
+// A tab that was asleep may have missed a save. A move on a street that's out of date is dropped.
+fn was_out_of_date() -> Bool {
   seen = copy @street.lots
   refresh_notebook()
   @saved.read_again()
-  if @street.lots != seen { return }
+  @street.lots != seen
+}
 
+fn show_and_save(take built: Street, lot: Int, news: Str, offered: Hint?) {
   @street = built
   @cursor = lot
   @message = news
@@ -132,6 +154,9 @@ fn catch_up() {
   @street = latest
   @message = narration.changed_elsewhere
   @hint = none
+
+  // Going back from here would skip the other tab's move, and erase it.
+  @history = History()
 }
 
 fn note(current: levels.Number, built: Street) {

@@ -1,0 +1,152 @@
+import test_tabs { BrowserTab, becomes_true, css, open_tab }
+import ./helpers { choose, go_to_street, houses, message }
+
+with test_tabs
+
+fn marked(tab: BrowserTab) -> Text { tab.name_of(css(".lot[aria-current=true]")) }
+
+test "Undo takes back a drag and a house, and passes over marking a lot" {
+  tab = open_tab("/")
+  expect tab.is_disabled("Undo")
+  tab.click("Lot 4: empty")
+  expect tab.is_disabled("Undo")
+  choose(tab, "PONY")
+  tab.drag("Lot 4: PONY", "Lot 1: EXTRA")
+  expect houses(tab) == "PONY - - EXTRA"
+  tab.click("Undo")
+  expect houses(tab) == "EXTRA - - PONY"
+  tab.click("Undo")
+  expect houses(tab) == "EXTRA - - -" and marked(tab) == "Lot 4: empty"
+  expect message(tab) == "Choose a word for lot 4." and tab.is_disabled("Undo")
+}
+
+test "Undo takes back starting over, and a reload keeps its houses" {
+  set_time_limit(120s)
+  tab = open_tab("/")
+  go_to_street(tab, 12)
+  choose(tab, "STAMP UMPIRE EFFORT")
+  tab.click("Start over")
+  tab.click("Undo")
+  expect houses(tab) == "SALAMI STAMP UMPIRE EFFORT - - -" and marked(tab) == "Lot 5: empty"
+  expect tab.texts(css(".hidden-word")) == ["MIST", "PUMP", "REEF"]
+  expect message(tab) == "REEF runs through UMPIRE EFFORT."
+  tab.reload()
+  expect houses(tab) == "SALAMI STAMP UMPIRE EFFORT - - -" and tab.is_disabled("Undo")
+}
+
+test "Undo brings back a hint, and then the house that the hint cleared" {
+  tab = open_tab("/")
+  choose(tab, "ITEM PONY INK")
+  tab.click("Dowse for a hint")
+  tab.click("Lot 1: EXTRA")
+  expect houses(tab) == "- - PONY INK" and tab.is_visible("Dowse for a hint")
+  tab.click("Undo")
+  expect houses(tab) == "EXTRA - PONY INK" and tab.is_visible("Build it for me")
+  expect message(tab) == "The dowsing rod dips. The right word on lot 2 would help to hide RAIN."
+  expect tab.texts(css(".whisper")) == ["RAIN"]
+  tab.click("Undo")
+  expect houses(tab) == "EXTRA ITEM PONY INK" and message(tab) == "YIN runs through PONY INK."
+  expect tab.is_visible("Dowse for a hint") and tab.count(css(".whisper")) == 0
+}
+
+fn won_street_2() -> BrowserTab {
+  tab = open_tab("/")
+  go_to_street(tab, 2)
+  choose(tab, "TACO VETO YARN")
+  tab
+}
+
+test "Undo takes back digging deeper" {
+  set_time_limit(120s)
+  tab = won_street_2()
+  tab.click("Dig deeper")
+  tab.click("Undo")
+  expect houses(tab) == "MODEL TACO VETO YARN"
+  expect tab.texts(css(".depth")) == ["Your river is 12 letters deep. This tray hides one of 14."]
+}
+
+test "Undo on the win's panel takes back choosing a river" {
+  set_time_limit(120s)
+  tab = won_street_2()
+  tab.click("Dig deeper")
+  tab.click("Lot 4: empty")
+  choose(tab, "POEM")
+  tab.click("Notebook")
+  tab.click(css(".river"))
+  tab.click(css(".ending button", text: "Undo"))
+  expect houses(tab) == "MODEL - - POEM" and marked(tab) == "Lot 2: empty"
+  expect tab.is_visible(css(".tray"))
+}
+
+test "undoing a win keeps its star and its river" {
+  set_time_limit(120s)
+  tab = open_tab("/")
+  choose(tab, "INK ITEM PONY")
+  tab.click("Undo")
+  tab.reload()
+  expect houses(tab) == "EXTRA INK ITEM -"
+  tab.click("Notebook")
+  expect tab.texts(css(".river b")) == ["EXTRA INK ITEM PONY"]
+  tab.click("Close")
+  tab.click("Rivers")
+  expect tab.is_visible("Street 1, The Walbrook, at its deepest")
+}
+
+test "opening the same street again leaves nothing to undo, even if that ends a hint" {
+  tab = open_tab("/")
+  tab.click("Dowse for a hint")
+  expect tab.is_enabled("Undo")
+  go_to_street(tab, 1)
+  expect tab.is_disabled("Undo")
+}
+
+test "Undo never erases what another tab has built" {
+  set_time_limit(120s)
+  is_awake = each(false, true)
+  tab = open_tab("/")
+  choose(tab, "INK")
+  save = `{"visits":[[1,{"lots":["extra","ink","item",null],"best":"buried"}]]}`
+  tab.store(:local, "progress", save, is_heard: is_awake)
+  if not is_awake { tab.click("Undo") }
+  expect houses(tab) == "EXTRA INK ITEM -" and tab.is_disabled("Undo")
+  expect tab.stored(:local, "progress") == save
+}
+
+test "another tab sees an Undo, and its play on another street costs none" {
+  set_time_limit(120s)
+  first = open_tab("/")
+  second = open_tab("/")
+  choose(first, "INK ITEM")
+  first.click("Undo")
+  expect houses(second) == "EXTRA INK - -" and second.is_disabled("Undo")
+  go_to_street(second, 2)
+  choose(second, "TACO")
+  first.click("Undo")
+  expect houses(first) == "EXTRA - - -" and houses(second) == "MODEL TACO - -"
+}
+
+test "on a small phone, Undo and the buttons beside it fit, and Undo keeps its place" {
+  set_time_limit(120s)
+  tab = open_tab("/")
+  tab.set_reduced_motion(true)
+  tab.resize(320, 640)
+  expect becomes_true(1s, () => tab.is_visible(css(".strip")))
+  expect_buttons_to_fit(tab, ["Dowse for a hint", "Undo", "Start over"])
+  while_disabled = tab.bounding_box("Undo")
+  expect while_disabled.y == tab.bounding_box("Start over").y
+  tab.press_in("INK", "enter")
+  expect tab.bounding_box("Undo") == while_disabled
+
+  choose(tab, "ITEM PONY")
+  expect_buttons_to_fit(tab, ["Undo", "Build it again", "Next street"])
+}
+
+fn expect_buttons_to_fit(tab: BrowserTab, labels: [Str]) {
+  buttons = css(".tools button, .ending button")
+  boxes = tab.bounding_boxes(buttons)
+  expect tab.texts(buttons).join(", ") == labels.join(", ")
+  expect not tab.overflows_horizontally(css("html, .workbench button"))
+  for box in boxes {
+    expect 0.0 <= box.x <= 320.0 - box.width and boxes.count(other => other.overlaps(box)) == 1
+  }
+}
