@@ -1,4 +1,5 @@
 import icons { Icon }
+import widgets/shortcuts
 import ./atlas { Atlas }
 import ./clicks { is_single }
 import ./crane
@@ -13,6 +14,12 @@ import ./undo_button { UndoButton }
 view Page() {
   <main
     class="dark"
+    on.keydown={
+      if shortcuts.keys_of(event) == "mod+z" {
+        event.prevent_default()
+        game.undo()
+      }
+    }
     on.keydown.escape={crane.cancel()}
     on.touchmove={if crane.load is not none { event.prevent_default() }}
   >

@@ -20,6 +20,11 @@ pub view Help(on.close) {
         "it down, or an empty lot to build there next."
       </li>
       <li>
+        <b>"Take it back. "</b>
+        "Undo, Ctrl+Z or Cmd+Z takes back your moves one at a time, as far as when you opened the "
+        "street. Your stars and notes stay."
+      </li>
+      <li>
         <b>"Hide a word. "</b>
         "It needs three or more letters in a row, with at least one from each house."
       </li>

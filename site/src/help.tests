@@ -38,5 +38,11 @@ test "the help explains the notebook and its marks" with test_tabs {
   }
 }
 
+test "the help mentions Undo and its keys" with test_tabs {
+  tab = open_tab("/")
+  tab.click("How to play")
+  expect tab.has_text(css("dialog li"), "Undo, Ctrl+Z or Cmd+Z")
+}
+
 // These are the help's own examples.
 expect ["tide", "damp", "otter", "raft"].all(lexicon.is_watery)

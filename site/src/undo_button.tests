@@ -78,6 +78,61 @@ test "Undo on the win's panel takes back choosing a river" {
   expect tab.is_visible(css(".tray"))
 }
 
+test "both clicks of a double click count, and Ctrl+Z waits for How to play to close" {
+  set_time_limit(120s)
+  tab = open_tab("/")
+  choose(tab, "INK ITEM")
+  for lot in ["Lot 3: ITEM", "Lot 2: INK", "Lot 1: EXTRA", "Lot 4: empty"] { tab.click(lot) }
+  tab.double_click("Undo")
+  expect houses(tab) == "EXTRA INK - -"
+  tab.click("How to play")
+  tab.press("ctrl+z")
+  expect houses(tab) == "EXTRA INK - -"
+  tab.click("Close")
+  tab.press("ctrl+z")
+  expect houses(tab) == "EXTRA INK ITEM -"
+}
+
+test "opening a street leaves nothing to undo, there or on the one before" {
+  set_time_limit(120s)
+  tab = open_tab("/")
+  tab.click("Lot 1: EXTRA")
+  go_to_street(tab, 2)
+  tab.press("ctrl+z")
+  expect houses(tab) == "MODEL - - -" and tab.is_disabled("Undo")
+  go_to_street(tab, 1)
+  expect houses(tab) == "- - - -" and tab.is_disabled("Undo")
+}
+
+test "Ctrl+Z and Cmd+Z undo, even a win, and keys that are like them don't" {
+  tab = open_tab("/")
+  choose(tab, "INK ITEM PONY")
+  for key in ["z", "ctrl+shift+z", "meta+shift+z", "ctrl+alt+z", "ctrl+y"] { tab.press(key) }
+  expect houses(tab) == "EXTRA INK ITEM PONY"
+  tab.press("ctrl+z")
+  expect houses(tab) == "EXTRA INK ITEM -"
+  tab.press("meta+z")
+  expect houses(tab) == "EXTRA INK - -"
+}
+
+test "the keys undo nothing under a sheet, wherever the focus is" {
+  set_time_limit(120s)
+  tab = open_tab("/")
+  choose(tab, "INK")
+  for sheet in ["Notebook", "Rivers", "How to play"] {
+    tab.click(sheet)
+    for step in ["shift+tab", "shift+tab", "tab"] {
+      tab.press("ctrl+z")
+      tab.press(step)
+    }
+
+    tab.click(css("dialog h2"))
+    tab.press("meta+z")
+    tab.press("escape")
+    expect houses(tab) == "EXTRA INK - -"
+  }
+}
+
 test "undoing a win keeps its star and its river" {
   set_time_limit(120s)
   tab = open_tab("/")
