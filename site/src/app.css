@@ -31,6 +31,9 @@ h2 small { margin-left: 0.4rem; color: #b4b6d4; font: 400 0.85rem var(--font-san
 
 .tools { display: flex; flex-wrap: wrap; align-items: center; justify-content: center; gap: 0.3rem 0.6rem; }
 
+/* It has room for either label, so that a hint doesn't move Undo or rewrap the row. */
+.dowse { min-width: 11.5em; }
+
 @media (max-width: 40rem) {
   .menu button { padding-inline: 0.45rem; }
   .message { min-height: 4lh; font-size: 1rem; }

@@ -9,7 +9,7 @@ import ./help { Help }
 import ./notebook_sheet { NotebookSheet }
 import ./scene/scene { Scene }
 import ./tray { Tray }
-import ./undo_button { UndoButton }
+import ./undo_button { StandIn, UndoButton }
 
 view Page() {
   <main
@@ -35,6 +35,7 @@ view Page() {
       }
     </div>
     <crane.Load/>
+    <StandIn/>
   </main>
 }
 
@@ -74,7 +75,7 @@ view Header() {
 
 view Tools() {
   <div class="tools">
-    <button class="ghost" on.click={if is_single(event) { game.ask_for_help() }}>
+    <button class="ghost dowse" on.click={if is_single(event) { game.ask_for_help() }}>
       <Icon name={icons.wand_sparkles}/>
       if game.hint is none { "Dowse for a hint" } else { "Build it for me" }
     </button>

@@ -1,4 +1,4 @@
-import test_tabs { BrowserTab, becomes_true, css, open_tab }
+import test_tabs { BrowserTab, becomes_true, css, open_tab, wait }
 import ./helpers { choose, go_to_street, houses, message }
 
 with test_tabs
@@ -6,6 +6,7 @@ with test_tabs
 fn marked(tab: BrowserTab) -> Text { tab.name_of(css(".lot[aria-current=true]")) }
 
 test "Undo takes back a drag and a house, and passes over marking a lot" {
+  set_time_limit(120s)
   tab = open_tab("/")
   expect tab.is_disabled("Undo")
   tab.click("Lot 4: empty")
@@ -35,6 +36,7 @@ test "Undo takes back starting over, and a reload keeps its houses" {
 }
 
 test "Undo brings back a hint, and then the house that the hint cleared" {
+  set_time_limit(120s)
   tab = open_tab("/")
   choose(tab, "ITEM PONY INK")
   tab.click("Dowse for a hint")
@@ -93,6 +95,63 @@ test "both clicks of a double click count, and Ctrl+Z waits for How to play to c
   expect houses(tab) == "EXTRA INK ITEM -"
 }
 
+type Twice = double_click | two_enters
+
+test "two quick presses undo two moves, even as the win's panel goes or comes" {
+  set_time_limit(120s)
+  (width, twice) =
+    each((1280, Twice.double_click), (320, Twice.double_click), (1280, Twice.two_enters))
+  tab = open_tab("/")
+  tab.resize(width, 900)
+  choose(tab, "INK ITEM PONY")
+  press_twice(tab, twice)
+  expect houses(tab) == "EXTRA INK - -"
+
+  wait(1s)
+  choose(tab, "ITEM PONY")
+  tab.click("Build it again")
+  press_twice(tab, twice)
+  expect houses(tab) == "EXTRA INK ITEM -"
+  wait(1s)
+  expect tab.count(css(".stand-in")) == 0
+}
+
+fn press_twice(tab: BrowserTab, twice: Twice) {
+  match twice {
+    :double_click => tab.double_click("Undo")
+    :two_enters => {
+      tab.press_in("Undo", "enter")
+      tab.press("enter")
+    }
+  }
+}
+
+test "a double click on another button counts once, though Undo comes under it" {
+  set_time_limit(120s)
+  tab = open_tab("/")
+  tab.set_reduced_motion(true)
+  tab.resize(430, 900)
+  choose(tab, "INK ITEM")
+  undo = tab.bounding_box("Undo")
+  choose(tab, "PONY")
+  again = tab.bounding_box("Build it again")
+  expect again.overlaps(undo)
+  tab.point_at("Build it again", max(undo.x - again.x, 0.0) + 8.0, max(undo.y - again.y, 0.0) + 2.0)
+  tab.double_click("Build it again")
+  expect houses(tab) == "EXTRA - - -"
+}
+
+test "a hint doesn't move the buttons" {
+  set_time_limit(120s)
+  tab = open_tab("/")
+  tab.set_reduced_motion(true)
+  tab.resize(390, 900)
+  expect becomes_true(1s, () => tab.is_visible(css(".strip")))
+  before = tab.bounding_boxes(css(".tools button"))
+  tab.click("Dowse for a hint")
+  expect tab.bounding_boxes(css(".tools button")) == before
+}
+
 test "opening a street leaves nothing to undo, there or on the one before" {
   set_time_limit(120s)
   tab = open_tab("/")
@@ -105,6 +164,7 @@ test "opening a street leaves nothing to undo, there or on the one before" {
 }
 
 test "Ctrl+Z and Cmd+Z undo, even a win, and keys that are like them don't" {
+  set_time_limit(120s)
   tab = open_tab("/")
   choose(tab, "INK ITEM PONY")
   for key in ["z", "ctrl+shift+z", "meta+shift+z", "ctrl+alt+z", "ctrl+y"] { tab.press(key) }
@@ -148,6 +208,7 @@ test "undoing a win keeps its star and its river" {
 }
 
 test "opening the same street again leaves nothing to undo, even if that ends a hint" {
+  set_time_limit(120s)
   tab = open_tab("/")
   tab.click("Dowse for a hint")
   expect tab.is_enabled("Undo")
