@@ -59,6 +59,7 @@ It has been tried only in Chromium.
 
 1. A move is whatever you do that changes the houses or the hint. Undo passes over anything else,
    such as only marking another lot. Marking one while a hint shows ends the hint, so that's a move.
+   A slow tap is one move at most.
 2. Undo takes back moves one at a time, latest first, and never skips one. It puts back the houses,
    the marked lot, the message and the hint as they were just before the move. There's no redo.
 3. The houses that it puts back are saved, so they're the ones that you find after a reload.

@@ -91,7 +91,9 @@ fn drop() {
 
   // A slow tap drops the word as well, unless that would end the hint that the tap is answering.
   is_drop = not is_click or (not pressed.is_mouse and game.hint is none)
+  before = copy game.position
   if is_drop { put_down(pressed.word) }
+  if is_drop and is_click { game.await_click(before) }
   let_go()
 }
 

@@ -152,6 +152,30 @@ test "a finger lifts a word without moving, and a slow tap that slides builds it
   expect houses(tab) == "EXTRA INK - -"
 }
 
+test "Undo takes a slow tap as one move, or as none if it leaves the houses as they were" {
+  set_time_limit(120s)
+  tab = open_blank_tab()
+  tab.add_touch_screen()
+  tab.visit("/")
+  choose(tab, "INK ITEM")
+  before = tab.screen()
+  tap_slowly(tab, "Lot 2: INK")
+  expect houses(tab) == "EXTRA - ITEM -"
+  tab.click("Undo")
+  expect tab.screen() == before
+
+  tap_slowly(tab, "INK")
+  expect houses(tab) == "EXTRA INK ITEM -"
+  tab.click("Undo")
+  expect houses(tab) == "EXTRA INK - -"
+}
+
+fn tap_slowly(tab: BrowserTab, control: Str) {
+  tab.finger_down(control, 10.0, 20.0)
+  wait(600ms)
+  tab.finger_up()
+}
+
 type Gesture = sliding_click | double_click | enter | tap | slow_tap | slow_sliding_tap
 
 test "a hint's word goes to the hint's lot, whichever way it's chosen" {

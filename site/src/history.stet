@@ -27,6 +27,15 @@ pub fn History.undo(edit self) -> Position? {
   @earlier.pop()
 }
 
+// Lets a move go on that has been recorded from `start` as far as `now`, by returning the position
+// to record the whole of it from. That's `now` if the history has been cleared since.
+pub fn History.reopen(edit self, start: Position, now: Position) -> Position {
+  // It takes no step but the latest, and hands that back to be recorded again.
+  claim old @earlier == @earlier or old @earlier == @earlier + [result]
+
+  if is_move(start, now) { @undo() else now } else { start }
+}
+
 fn is_move(before: Position, after: Position) -> Bool {
   before.lots != after.lots or before.hint != after.hint
 }
