@@ -1,5 +1,8 @@
+import json
+import random
 import test_tabs { BrowserTab, becomes_true, css, open_tab, wait }
-import ./helpers { choose, go_to_street, houses, message }
+import ./helpers { choose, go_to_street, houses, message, spelled }
+import ./progress { Progress }
 
 with test_tabs
 
@@ -265,4 +268,57 @@ fn expect_buttons_to_fit(tab: BrowserTab, labels: [Str]) {
   for box in boxes {
     expect 0.0 <= box.x <= 320.0 - box.width and boxes.count(other => other.overlaps(box)) == 1
   }
+}
+
+// Undo leaves the notebook alone, so this leaves out the tray's marks and the count of rivers.
+data Sight { houses: Text, whispers: List<Text>, marked: Text, message: Text }
+
+fn sight(tab: BrowserTab) -> Sight {
+  Sight {
+    houses: houses(tab),
+    whispers: tab.texts(css(".whisper")),
+    marked: if tab.count(css(".plus")) == 1 { marked(tab) } else { "" },
+    message: message(tab),
+  }
+}
+
+fn saved_houses(tab: BrowserTab) -> Text {
+  save = json.try_decode<Progress>(tab.stored(:local, "progress") else panic("a move was saved"))
+  spelled((save else panic("the save is sound")).street(1)).upper_ascii()
+}
+
+test "in random play, each Undo shows and saves what was seen before the latest move" {
+  set_time_limit(120s)
+  var dice = random.new(u64(each(1..=3)))
+  tab = open_tab("/")
+  tab.set_reduced_motion(true)
+  var seen = List<Sight>()
+  for _ in 0..40 {
+    if dice.below(4) == 0 and seen.pop() is some(earlier) {
+      tab.press_in("Undo", "enter")
+      expect sight(tab) == earlier and saved_houses(tab) == earlier.houses
+      continue
+    }
+
+    before = sight(tab)
+    control = match dice.below(if tab.count(css(".ending")) == 1 { 2 } else { 8 }) {
+      0 => css("#lot-{dice.below(4)}")
+      1 => css("#undo + button")  // Start over, Dig deeper or Build it again.
+      2..=4 => css(".dowse")
+      else => css(".tile:nth-child({dice.between(1, 5)})")
+    }
+
+    tab.press_in(control, "enter")
+    after = sight(tab)
+    if (after.houses, after.whispers) != (before.houses, before.whispers) { seen.push(before) }
+    expect tab.is_disabled("Undo") == seen.is_empty()
+  }
+
+  expect seen.size > 5
+  for earlier in reverse seen {
+    tab.press("ctrl+z")
+    expect sight(tab) == earlier and saved_houses(tab) == earlier.houses
+  }
+
+  expect tab.is_disabled("Undo")
 }
