@@ -15,7 +15,7 @@ It has been tried only in Chromium.
 - Choose a house, or its word in the tray, to take it down. Drag one house onto another to swap them.
 - A mouse press is a click if it's let go on the same word or house, and was never more than 12
   pixels from where it began. One that goes further is a drag, and so is one that slides a few
-  pixels and ends off what it pressed. A double click counts once, except on **Undo**.
+  pixels and ends off what it pressed. A double click counts once, except on Undo.
 - **Dowse for a hint** clears a lot and gives away a hidden word, and **Build it for me** then builds
   its house. While the hint shows, any word that you choose in the tray goes on that lot and ends
   the hint. If the word stood on another lot, that one is left empty.
@@ -65,7 +65,9 @@ It has been tried only in Chromium.
 3. The houses that it puts back are saved, so they're the ones that you find after a reload.
 4. It goes back as far as when you opened the street. A reload, or opening any street, even the same
    one, leaves nothing to undo. The button then keeps its place, and is disabled.
-5. Every press counts, even the second of a double click.
+5. Every press counts, even the second of a double click. If a press moves the button, as when the
+   win's panel comes or goes, another in the same spot within half a second still undoes. The button
+   keeps the keyboard's focus while there's more to undo.
 6. It never takes away a win, a star or anything in the notebook, even one that the move earned.
 7. Each tab undoes its own moves. Once another tab changes the street's houses, there's nothing to
    undo, since going back would skip that tab's move. In a tab that slept through the change, Undo
@@ -156,6 +158,9 @@ Proved, for all words, trays and streets:
   other street's record. Nothing that's recorded lowers any river's best result. A sound save with a
   street in it reads back as it was written, and opening a recorded street puts every house back on
   its lot. One that has never been opened starts as a new street.
+- **Undo's history.** Recording adds the position before a move just when the houses or the hint
+  changed, and keeps all the earlier ones. Undoing gives the latest, and removes that one alone. It
+  gives nothing only when there's none. That the page records each move there is only tested.
 - **Noting** a street adds the pairs that stand on it, and its river if it's complete. It adds nothing
   else, and takes nothing from any street's notebook.
 - **A notebook** has just its street's saved rivers that are complete, their pairs, and its saved
@@ -190,6 +195,8 @@ Only tested:
 - Which of two equally near streets a hint leads to, and which lot it takes first.
 - That the hint button makes the moves that the proof follows, so that **Build it for me** gives the
   same street as choosing the hint's word. The two call one function.
+- That Undo shows and saves the position that it's given, that a slow tap is one move, and that
+  opening a street or another tab's move leaves nothing to undo.
 - That each move is saved with the result that it earned, in one tab or two, without replacing the
   rest of the save.
 - That the street on the page is the one that's saved, that any win it shows is on record, that its
@@ -212,12 +219,13 @@ Only tested:
 | `dowsing`, `narration`, `lookup` | Hints, messages, and looking up a word |
 | `pairs`, `notebook`, `marks` | The notebook's rules |
 | `progress`, `notes`, `salvage` | What's saved, and reading it back |
-| `game` | The state, and the moves |
-| `app`, `tray`, `crane`, `ending`, `atlas`, `help`, `notebook_sheet` | The views |
+| `game`, `history` | The state, the moves, and taking them back |
+| `app`, `tray`, `crane`, `undo_button`, `ending`, `atlas`, `help`, `notebook_sheet` | The views |
 | `scene/` | The picture, and its strip |
 
-The page uses Stet's look, icons, dialog and `extra/sortable/dragging`. It leaves out
+The page uses Stet's look, icons, dialog, shortcuts and `extra/sortable/dragging`. It leaves out
 `extra/sortable`'s lists, which close up around a moved row, since a lot has to stay empty above its
 own cellars. It leaves out toasts, since the message about a move should stay until the next one.
 The notebook leaves out `extra/data_table`, since its lists are lines of text in a fixed order, and
-tabs, since its three lists read as one page.
+tabs, since its three lists read as one page. Undo leaves out `extra/undo`, which keeps steps to
+redo and forgets those past a limit. Its steps are private, so a claim couldn't say that none is lost.
