@@ -128,57 +128,58 @@ order, **How to play** says that it hides in no tray and you'll never need it.
 
 ## What's proved, and what's tested
 
-Proved, for all words, trays and streets:
+These rules are proved for all words, trays and streets. The page that calls them and draws their
+answers is only tested.
 
-- **Words.** A credited word crosses its wall, is a known word and meets its cellar's demand: any
-  word, that exact length, or a word on the watery list. No longer word is all three, and none as
-  long starts further left. A cellar is dry only if there's no such word. A letter is lit just when
-  a credited word covers it.
+- **Words.** A cellar is credited with the longest known word that crosses its wall and meets its
+  demand, and of two as long, the leftmost. It's dry only if there's no such word. A letter is lit
+  just when a credited word covers it.
 - **Water.** A cellar is flooded just when it has a word, and a basement just when a cellar beside
   it has. In both, the water is still just when there's a dry cellar between it and the spring. A
   street is complete just when no cellar is dry.
 - **Moves.** A street holds only words of its tray, and none twice. Building a word changes only the
   lot that it goes to and the one that it came from. Taking a house down empties its lot, and
-  changes no other. The next empty lot is the first from a given one on, going round to the spring.
+  changes no other. The next empty lot is looked for toward the harbor, and then from the spring.
 - **Choosing a word** in the tray builds it on the hint's lot, if there's a hint. Otherwise it comes
   down if it's built, and goes on the next empty lot, if any, if it isn't. The lot that it leaves is
   empty, and every other house stays where it is.
 - **The search** finds every complete street of a tray, and nothing else. Building one of those
-  always wins, and nothing else does. The first is a deepest, and the first in alphabetical order of
-  any as deep. A new street has its first house, and no other.
-- **Stars.** The river under a full street is as deep as the search reckons it. A complete street
-  earns the star just when its tray has no deeper one, so no complete river beats one that earns it.
-  That's by today's words: a star that was won before the game learned a word stays.
+  always wins, and nothing else does. A new street has just one house: the first of a deepest
+  street. Of two as deep, it comes from the first in alphabetical order.
+- **Stars.** A complete street earns the star just when its tray has no deeper one. That's by today's
+  words: a star that was won before the game learned a word stays.
 - **Hints.** There's a hint just when the street isn't complete. It gives a missing house of a
   complete street that keeps the most of your houses, and the word that's credited beside it there.
   From any street, dowsing and choosing the hint's word, at most once for each lot, completes it.
 - **Looking up a word.** It's found to hide in no tray just when it's unknown, and runs across no two
   different words of any of the 100 trays. A known word is found to be watery or dry, by the lists.
 - **Saves.** Recording a move keeps that street's houses, makes it the current one, and changes no
-  other street's record. Nothing that's recorded lowers any river's best result. A sound save with a
-  street in it reads back as it was written, and opening a recorded street puts every house back on
-  its lot. One that has never been opened starts as a new street.
-- **Undo's history.** Recording adds the position before a move just when the houses or the hint
-  changed, and keeps all the earlier ones. Undoing gives the latest, and removes that one alone. It
-  gives nothing only when there's none. That the page records each move there is only tested.
+  other street's record. It never lowers a street's best result, though that a star ranks above a
+  win, and a win above none, is only tested. An undamaged save with a street in it reads back as it
+  was written, and opening a recorded street puts every house back on its lot. One that has never
+  been opened starts as a new street.
+- **Undo's history.** It gains a step just when the houses or the hint change, and keeps all the
+  earlier steps. Undo takes the latest step, if there's any, and no other. A slow tap may also
+  replace the latest step, and that this never loses an earlier move is only tested.
 - **Noting** a street adds the pairs that stand on it, and its river if it's complete. It adds nothing
   else, and takes nothing from any street's notebook.
-- **A notebook** has just its street's saved rivers that are complete, their pairs, and its saved
-  pairs of two different words of the tray. A noted pair is a join just when it would flood one of
-  the street's cellars, and otherwise a dead end. Both lists are alphabetical, with no pair twice.
-  The total of joins comes from a list that has each of the tray's once.
-- **What a notebook says.** A join has each word that a demand of the street would credit, with just
-  the demands that would. A river's depth is that of the river under its houses, and the street
-  that's made from it has just those houses. A sound save of the notebooks reads back as written.
+- **A notebook** has just those of its street's saved rivers that are complete. It has their pairs,
+  and each saved pair of two different words of the tray. That a river brings in no other pair, and
+  so gives nothing away, is only tested. A noted pair is a join just when it would flood one of the
+  street's cellars, and otherwise a dead end. Both lists are alphabetical, with no pair twice. The
+  total of joins counts each of the tray's joins once.
+- **What a notebook says.** A join lists just the street's demands that it meets. That the word
+  beside each is the one that its cellar would credit is only tested. A river is listed with the
+  depth that building it gives, and choosing it builds just its houses. An undamaged save of the
+  notebooks reads back as it was written.
 - **Marks.** An unbuilt word is "dry" just when building it would put a noted pair over a dry cellar.
   It's "floods" just when it would have a neighbor, and each pair that it made would be noted and
   over a flooded cellar. Swapping one untried neighbor for another never changes a mark.
-- A street's tray and cellars are chosen without the game's two tests of whether a word is known or
-  watery. That they don't depend on the word lists in some other way is only tested.
+- **Laying out a street** never asks whether a word is known or watery. That teaching the game a word
+  can't change a tray or its cellars in some other way is only tested.
 
-The proofs stop at these rules, and don't reach the page that calls them and draws their answers.
-They cover the calls that return. Only finding a hidden word and finding a hint are proved never to
-panic.
+The proofs say that an answer is right, and mostly not that there will be one. Only finding a hidden
+word and finding a hint are proved never to stop with an error.
 
 Checked at run time: a tray is refused as it's opened unless it has a complete street. It's proved
 that one with a cellar and a complete street is never refused. That all 100 pass is tested.
@@ -191,12 +192,14 @@ Only tested:
   which first won its star still complete it.
 - What's kept of a damaged save or notebook, and the tally of rivers and stars.
 - The order of a notebook's rivers, and of a join's words and demands, and that none is there twice.
+- That the total in "Rivers found" counts no complete street twice.
 - That the page notes only what has stood, in one tab or two, and from an older save.
 - Which of two equally near streets a hint leads to, and which lot it takes first.
 - That the hint button makes the moves that the proof follows, so that **Build it for me** gives the
   same street as choosing the hint's word. The two call one function.
-- That Undo shows and saves the position that it's given, that a slow tap is one move, and that
+- That each move reaches Undo's history, that Undo shows and saves the step that it takes, and that
   opening a street or another tab's move leaves nothing to undo.
+- That a slow tap is one move. That's false of some that slip, as REVIEWS.md shows.
 - That each move is saved with the result that it earned, in one tab or two, without replacing the
   rest of the save.
 - That the street on the page is the one that's saved, that any win it shows is on record, that its
