@@ -74,3 +74,68 @@ one, but README.md doesn't give it as a limit.
   or a huge number.
 - Every run of letters across two words of a tray, against the words of a large body of technical
   English and the endings of known words. No everyday word was found missing.
+
+## 2027-01-08, a second look (fb4826e)
+
+Two more bugs, seen in the built page in Chromium, with emulated touch for the second. The code is
+the same as in the review above, so its four still stand. Each case starts with nothing saved.
+
+### Bugs, worst first
+
+**5. After one failed save and a move in another tab, a tab stops saving, and loses later stars.**
+It needs the site's storage to have been full for a moment, which the game's own saves are too small
+to cause.
+
+- Input: fill the site's `localStorage` under another key. On street 1 choose INK, and dismiss "Your
+  changes couldn't be saved on this device." Remove that key. In a second tab, open street 3, and
+  close the tab. In the first, choose ITEM, PONY, Next street, TACO, VETO and TALENT. Rivers says
+  "2 of 100 flowing" and "2 at full depth". Reload.
+- Right: street 2 as it was won, and both stars, as happens without the second tab. There was room
+  for each of those moves, and "The browser keeps your progress" (README.md).
+- Got: street 3, "0 of 100 flowing" and "0 at full depth". Neither street's houses were saved, though
+  both rivers are in the saved notebooks. A move and an Undo a minute later weren't saved either.
+  The notice never came back, so nothing warned of the loss. If it isn't dismissed it stays up, and
+  the stars are lost all the same.
+- If the second tab chooses PONY on street 1 instead, it shows EXTRA PONY - - while the first shows
+  EXTRA INK - -, against rule 9. The first tab's later pairs and rivers are then lost as well.
+
+**6. Of two quick taps on different words, the second is ignored.**
+
+- Input: on street 1 at 390 by 844 pixels, tap INK 4 pixels inside its right edge. After 300 ms tap
+  ITEM, 4 pixels inside its left edge.
+- Right: EXTRA INK ITEM -, as after 450 ms. "A double click counts once", but these are two words,
+  each chosen once.
+- Got: EXTRA INK - -, and no sign of why. It happened with the taps 17 and 19 pixels apart, and not
+  24. A real phone may count taps that are further apart as a double one, which wasn't tried.
+
+### For the owner to decide
+
+- **Should a pinch be able to move a house?** At 390 by 844, choose INK, rest two fingers on its house
+  for 300 ms, and spread them. The page doesn't zoom, and the street becomes INK EXTRA - -. After a
+  rest of 200 ms it zooms, and nothing moves.
+- **Should a hint always scroll into view?** At 390 by 844, on street 12, choose STAMP, UMPIRE and
+  EFFORT, swipe back to the spring, and dowse. The hint's lot and cellar stay off the screen, though
+  the message gives TROUT. Turning the phone upright can leave the marked lot off the screen too.
+- **Should the notice of a failed save come back?** Once it's dismissed, a win that can't be saved
+  gets no warning. Until then, at 1280 by 800, it covers the win's buttons unless you scroll.
+- **Should a second Enter on the winning word open the next street?** It does, 150 ms after the first,
+  so the win goes by unread and there's nothing to undo. Enter on Build it for me does the same.
+
+### What else was tried, and held
+
+- 3,100 positions over all 100 streets at 320 pixels wide, with 768 hints, against a separate model.
+  The lit letters, water, strip, hints, messages about a built house and a screen reader's text for
+  the cellars all agreed. The hints finished every street, and nothing overflowed sideways.
+- Double and triple clicks and taps on the sheets' buttons, a backdrop, a street in Rivers, a noted
+  river, the winning word and Next street. A double click that slides, the right and middle buttons,
+  a held Enter, and a second finger on the tray.
+- A tab that was frozen, or left and returned to by Back, while another played. Another tab's win
+  during a drag or under a sheet. A save that's ruined while the page is open, and storage that's
+  denied. Two tabs that move 20 ms apart lose nothing. At the same instant one's move is lost, as
+  README.md warns, but a player couldn't do that.
+- Nearly full notebooks for all 100 streets, whole and cut short. No press took over 100 ms.
+- Forced colors, an Arabic locale and a phone on its side can all be read. Text at twice the size
+  makes street 11 a little wider than a 375 pixel screen.
+- Odd and very long text in the word lookup. It calls TURTLE dry, but that hides in no tray.
+- The 2,800 most English-looking runs across a tray's words that no list has, read by hand. None was
+  an everyday word.
