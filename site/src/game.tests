@@ -1,7 +1,7 @@
 import json
 import random
 import test_tabs { css, open_blank_tab, open_tab }
-import ./helpers { choose, houses, message }
+import ./helpers { choose, go_to_street, houses, message }
 
 with test_tabs
 
@@ -221,6 +221,68 @@ test "houses and stars that couldn't be saved are still there when the tab is sh
   expect houses(tab) == "EXTRA INK ITEM PONY"
   tab.click("Rivers")
   expect tab.is_visible("Street 1, The Walbrook, at its deepest")
+}
+
+test "a tab whose save failed saves again once there's room, and keeps another tab's houses" {
+  set_time_limit(120s)
+  first = open_tab("/")
+  first.set_storage_full(true)
+  choose(first, "INK")
+  first.set_storage_full(false)
+  second = open_tab("/")
+  go_to_street(second, 3)
+  choose(second, "AMBER")
+  second.close()
+
+  choose(first, "ITEM PONY")
+  first.click("Next street")
+  choose(first, "TACO VETO TALENT")
+  first.reload()
+  expect houses(first) == "MODEL TACO VETO TALENT"
+  first.click("Rivers")
+  expect first.texts(css(".tally span")) == ["2 of 100 flowing", "2 at full depth"]
+  first.click(css(".entry[aria-label^='Street 3,']"))
+  expect houses(first) == "PASTE AMBER - -"
+}
+
+test "saved houses stand over unsaved ones, whose star and river are kept" {
+  set_time_limit(120s)
+  first = open_tab("/")
+  second = open_tab("/")
+  first.set_storage_full(true)
+  choose(first, "INK ITEM PONY")
+  first.set_storage_full(false)
+  choose(second, "PONY")
+  expect houses(first) == "EXTRA PONY - -" and houses(second) == "EXTRA PONY - -"
+  expect first.is_disabled("Undo")
+
+  first.click("Lot 3: empty")
+  choose(first, "WOLF")
+  first.reload()
+  expect houses(first) == "EXTRA PONY WOLF -"
+  first.click("Notebook")
+  expect first.texts(css(".river b")) == ["EXTRA INK ITEM PONY"]
+  first.click("Close")
+  first.click("Rivers")
+  expect first.is_visible("Street 1, The Walbrook, at its deepest")
+}
+
+test "a move that only brings a sleeping tab up to date still saves its star and its river" {
+  set_time_limit(120s)
+  tab = open_tab("/")
+  tab.set_storage_full(true)
+  choose(tab, "INK ITEM PONY")
+  tab.set_storage_full(false)
+  save = first_street_saved(`["extra","pony",null,null]`, :buried)
+  notebooks = `{"pairs":[{"street":1,"pair":["extra","pony"]}],"rivers":[]}`
+  tab.store(:local, "notebooks", notebooks, is_heard: false)
+  tab.store(:local, "progress", save, is_heard: false)
+  tab.click(each("Lot 1: EXTRA", "Undo"))
+  expect houses(tab) == "EXTRA PONY - -"
+  expect tab.stored(:local, "progress") == save.replace("buried", "deepest")
+  tab.reload()
+  tab.click("Notebook")
+  expect tab.texts(css(".river b")) == ["EXTRA INK ITEM PONY"]
 }
 
 test "a street that won its star before the game knew VERGED keeps its houses and the star" {
