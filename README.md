@@ -53,7 +53,11 @@ It has been tried only in Chromium.
 8. A save has no checksum, so damage that leaves it valid is believed. One that's past reading is set
    aside as unread, and nothing is recovered from it.
 9. Tabs that are on the same street show the same houses. If one has slept through another's moves,
-   your first move there brings it up to date, and does nothing else.
+   your first move there brings it up to date, and changes no houses.
+10. What can't be saved stays in its tab. Once there's room, that tab's next move saves all of its
+    houses, results and notebooks, and keeps what other tabs saved. So does a move that only brings
+    it up to date. Where two tabs changed one street's houses, the saved houses stand, and both tabs
+    show them. Only opening a street doesn't change its houses.
 
 ## Undo
 
@@ -71,7 +75,7 @@ It has been tried only in Chromium.
 6. It never takes away a win, a star or anything in the notebook, even one that the move earned.
 7. Each tab undoes its own moves. Once another tab changes the street's houses, there's nothing to
    undo, since going back would skip that tab's move. In a tab that slept through the change, Undo
-   brings it up to date and does nothing else.
+   brings it up to date and takes nothing back.
 
 ## The notebook
 
@@ -158,6 +162,9 @@ answers is only tested.
   win, and a win above none, is only tested. An undamaged save with a street in it reads back as it
   was written, and opening a recorded street puts every house back on its lot. One that has never
   been opened starts as a new street.
+- **Adding unsaved work to a newer save** gives each street the better of its two results, and the
+  notebooks just the entries of both. A street has the saved houses if they've changed meanwhile,
+  and otherwise the tab's own.
 - **Undo's history.** It gains a step just when the houses or the hint change, and keeps all the
   earlier steps. Undo takes the latest step, if there's any, and no other. A slow tap may also
   replace the latest step, and that this never loses an earlier move is only tested.
@@ -202,6 +209,8 @@ Only tested:
 - That a slow tap is one move. That's false of some that slip, as REVIEWS.md shows.
 - That each move is saved with the result that it earned, in one tab or two, without replacing the
   rest of the save.
+- That a tab whose save failed goes on hearing other tabs, knows which save its work was made from,
+  and saves that work on its next move with room.
 - That the street on the page is the one that's saved, that any win it shows is on record, that its
   pairs and river are noted, and that a hint's lot is empty and marked. These are checked after every
   event of every page test.
@@ -221,7 +230,7 @@ Only tested:
 | `charts`, `surveys`, `levels` | The 100 streets |
 | `dowsing`, `narration`, `lookup` | Hints, messages, and looking up a word |
 | `pairs`, `notebook`, `marks` | The notebook's rules |
-| `progress`, `notes`, `salvage` | What's saved, and reading it back |
+| `progress`, `notes`, `salvage`, `saving` | What's saved, reading it back, and failed saves |
 | `game`, `history` | The state, the moves, and taking them back |
 | `app`, `tray`, `crane`, `undo_button`, `ending`, `atlas`, `help`, `notebook_sheet` | The views |
 | `scene/` | The picture, and its strip |

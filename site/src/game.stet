@@ -5,17 +5,20 @@ import ./dowsing { Hint, dowse }
 import ./history { History, Position }
 import ./levels
 import ./narration
-import ./notes { Notes }
-import ./progress { Progress, Standing }
+import ./notes { Notes, merge_notes }
+import ./progress { Progress, Standing, merge_progress }
 import ./puzzle { Row }
 import ./river { River }
 import ./salvage { read_notes, read_save }
+import ./saving { merging }
 import ./street { Street }
 
-live saved =
+live progress_slot =
   storage.slot("progress", Progress(), from_text: read_save, on.outside_change: catch_up())
 
-live saved_notes = storage.slot("notebooks", Notes(), from_text: read_notes)
+live notes_slot = storage.slot("notebooks", Notes(), from_text: read_notes)
+live saved = merging(@progress_slot, "progress", read_save, merge_progress, on.merge: catch_up())
+live saved_notes = merging(@notes_slot, "notebooks", read_notes, merge_notes)
 
 pub live progress = @saved.value
 
@@ -141,11 +144,14 @@ fn make_move(take built: Street, lot: Int, news: Str, offered: Hint? = none) {
   @history.record(before, @position)
 }
 
-// A tab that was asleep may have missed a save. A move on a street that's out of date is dropped.
+// A tab that was asleep may have missed a save. A move on a street that's out of date is dropped,
+// but it still saves whatever couldn't be saved before.
 fn was_out_of_date() -> Bool {
   seen = copy @street.lots
   refresh_notebook()
   @saved.read_again()
+  @saved_notes.retry()
+  @saved.retry()
   @street.lots != seen
 }
 
@@ -156,7 +162,7 @@ fn show_and_save(take built: Street, lot: Int, news: Str, offered: Hint?) {
   @hint = offered
 
   // The notes go first, so that a tab which hears of these houses has nothing to add.
-  if not @is_noted or @saved_notes.has_failed { note(@number, @street) }
+  if not @is_noted { note(@number, @street) }
   save(@number, @street, @standing)
 }
 

@@ -81,6 +81,23 @@ pub fn Notes.notebook(self, number: Int, puzzle: Puzzle) -> Notebook {
   )
 }
 
+// Adds a tab's unsaved notes to the save that's there now. Notes are only added to, so it doesn't
+// matter which save they were made from.
+pub fn merge_notes(ours: Notes, _base: Notes?, saved: Notes) -> Notes {
+  claim every entry: PairEntry {
+    result.pairs.has(entry) == (ours.pairs.has(entry) or saved.pairs.has(entry))
+  }
+
+  claim every entry: RiverEntry {
+    result.rivers.has(entry) == (ours.rivers.has(entry) or saved.rivers.has(entry))
+  }
+
+  Notes(
+    pairs: saved.pairs.keys() + ours.pairs.keys(),
+    rivers: saved.rivers.keys() + ours.rivers.keys(),
+  )
+}
+
 spec fn stands_on(pair: Pair, street: Street) -> Bool {
   any cellar in 0..street.puzzle.demands.size {
     street.lots[cellar] == pair.0 and street.lots[cellar + 1] == pair.1

@@ -109,3 +109,53 @@ pub fn Progress.street(self, number: Number) -> Street {
     Street(puzzle)
   }
 }
+
+// Adds a tab's unsaved progress, which was made from `base`, to the save that's there now.
+pub fn merge_progress(ours: Progress, base: Progress?, saved: Progress) -> Progress {
+  // No win or star of either is lost, and none is made up.
+  claim every number: Int {
+    Int(result.best(number)) == max(Int(ours.best(number)), Int(saved.best(number)))
+  }
+
+  // This tab's houses stand unless another tab has saved different ones, and then those do.
+  claim every number: Number {
+    (theirs, kept) = (saved.lots(number), result.lots(number))
+    if theirs is none or theirs == base?.lots(number) {
+      kept == (ours.lots(number) else theirs)
+    } else if saved.street(number) returns now
+        and (base else Progress()).street(number) returns was {
+      kept == if now.lots == was.lots { ours.lots(number) else theirs } else { theirs }
+    }
+  }
+
+  earlier = base else Progress()
+  var merged = copy saved
+  for number, visit in ours.visits {
+    invariant every other: Int {
+      is_done = ours.visits.has(other) and not _rest.has(other)
+      if not is_done {
+        merged.lots(other) == saved.lots(other)
+      } else if saved.rebuilt_since(earlier, other) returns theirs {
+        merged.lots(other) == (theirs else ours.lots(other))
+      }
+    }
+
+    merged.keep(number, saved.rebuilt_since(earlier, number) else visit.lots, visit.best)
+  }
+
+  merged
+}
+
+// Returns a street's houses, if they aren't those of an earlier save. Opening a street for the
+// first time saves its given house, but doesn't change it.
+fn Progress.rebuilt_since(self, earlier: Progress, number: Int) -> List<Text?>? {
+  lots = try @lots(number)
+  if lots == earlier.lots(number) { return none }
+  if Number.of(number) is some(known) and @street(known).lots == earlier.street(known).lots {
+    return none
+  }
+
+  lots
+}
+
+fn Progress.lots(self, number: Int) -> List<Text?>? { @visits.get(number)?.lots }

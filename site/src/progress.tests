@@ -20,3 +20,22 @@ test "every street is as it was published, and keeps the houses and the star tha
   progress.record(number, street.lots, Standing.of(street))
   expect progress.best(number) == :deepest
 }
+
+fn played(moves: [(levels.Number, Str, Standing)]) -> Progress {
+  var progress = Progress()
+  for (number, houses, standing) in moves {
+    lots = houses.words().list().map(word => if word == "-" { none } else { some(Text(word)) })
+    progress.record(number, lots, standing)
+  }
+
+  progress
+}
+
+test "unsaved houses give way to another tab's changes, but not to its only opening the street" {
+  ours = played([(1, "extra ink item pony", :deepest), (2, "model taco - -", :buried)])
+  saved = played([(1, "extra pony - -", :buried), (2, "model - - -", :buried)])
+  merged = merge_progress(ours, none, saved)
+  expect spelled(merged.street(1)) == "extra pony - -" and merged.best(1) == :deepest
+  expect spelled(merged.street(2)) == "model taco - -"
+  expect spelled(merge_progress(ours, saved, saved).street(1)) == "extra ink item pony"
+}
