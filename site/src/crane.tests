@@ -1,6 +1,6 @@
 import random
 import test_tabs { BrowserTab, css, open_blank_tab, open_tab, wait }
-import ./helpers { choose, houses }
+import ./helpers { choose, go_to_street, houses, open_phone }
 
 with test_tabs
 
@@ -152,7 +152,7 @@ test "a finger lifts a word without moving, and a slow tap that slides builds it
   expect houses(tab) == "EXTRA INK - -"
 }
 
-test "Undo takes a slow tap as one move, or as none if it leaves the houses as they were" {
+test "Undo takes a slow tap as one move" {
   set_time_limit(120s)
   tab = open_blank_tab()
   tab.add_touch_screen()
@@ -165,15 +165,71 @@ test "Undo takes a slow tap as one move, or as none if it leaves the houses as t
   expect tab.screen() == before
 
   tap_slowly(tab, "INK")
-  expect houses(tab) == "EXTRA INK ITEM -"
+  expect houses(tab) == "EXTRA - ITEM -"
   tab.click("Undo")
-  expect houses(tab) == "EXTRA INK - -"
+  expect houses(tab) == "EXTRA INK ITEM -"
 }
 
 fn tap_slowly(tab: BrowserTab, control: Str) {
   tab.finger_down(control, 10.0, 20.0)
   wait(600ms)
   tab.finger_up()
+}
+
+// Rests a finger on a point of the window, slides it, and lets go a while later.
+fn touch(tab: BrowserTab, x: F64, y: F64, rest: Duration, slide: Slide, linger: Duration = 0ms) {
+  tab.finger_down(css("main"), x, y)
+  wait(rest)
+  for (dx, dy) in slide { tab.finger_move(css("main"), x + F64(dx), y + F64(dy)) }
+  wait(linger)
+  tab.finger_up()
+}
+
+test "a slow tap that slips at the screen's edge takes down its own house, and no other" {
+  set_time_limit(120s)
+  tab = open_phone()
+  go_to_street(tab, 12)
+  choose(tab, "STAMP UMPIRE EFFORT LAVA PORCH YETI")
+  y = tab.bounding_box("Lot 3: UMPIRE").y + 100.0
+  touch(tab, 10.0, y, 280ms, [(-1, 0)], linger: each(100ms, 200ms, 400ms))
+  expect houses(tab) == "SALAMI STAMP - EFFORT LAVA PORCH YETI"
+  tab.click("Undo")
+  expect houses(tab) == "SALAMI STAMP UMPIRE EFFORT LAVA PORCH YETI"
+}
+
+test "a finger that slips over a wall swaps two houses, and takes none down" {
+  set_time_limit(120s)
+  tab = open_phone()
+  choose(tab, "ITEM PONY")
+  pony = tab.bounding_box("Lot 3: PONY")
+  touch(tab, pony.x + 4.0, pony.y + 100.0, 330ms, [(each(-8, -14), 0)])
+  expect houses(tab) == "EXTRA PONY ITEM -"
+  tab.click("Undo")
+  expect houses(tab) == "EXTRA ITEM PONY -"
+}
+
+test "a finger that slides in the tray taps or drags, and Undo brings the hint back" {
+  set_time_limit(120s)
+  (pixels, left) = each((11, "EXTRA INK PONY -"), (13, "EXTRA - PONY -"))
+  tab = open_phone()
+  choose(tab, "ITEM PONY INK")
+  tab.click("Dowse for a hint")
+  ink = tab.bounding_box(css(".tile", showing: "INK"))
+  touch(tab, ink.x + 10.0, ink.y + 20.0, 330ms, [(pixels, 0)])
+  expect houses(tab) == left
+  tab.click("Undo")
+  expect houses(tab) == "EXTRA - PONY INK" and tab.is_visible("Build it for me")
+}
+
+test "a slow tap on a built word in the tray takes it down" {
+  set_time_limit(120s)
+  tab = open_phone()
+  choose(tab, "INK")
+  ink = tab.bounding_box("INK")
+  touch(tab, ink.x + 10.0, ink.y + 20.0, each(280ms, 900ms), [])
+  expect houses(tab) == "EXTRA - - -"
+  tab.click("Undo")
+  expect houses(tab) == "EXTRA INK - -"
 }
 
 type Gesture = sliding_click | double_click | enter | tap | slow_tap | slow_sliding_tap

@@ -1,4 +1,4 @@
-import test_tabs { BrowserTab, css }
+import test_tabs { BrowserTab, css, open_blank_tab }
 import ./levels
 import ./lexicon { word_list }
 import ./pairs { Pair }
@@ -22,6 +22,15 @@ pub fn spelled(street: Street) -> Text { street.lots.map(house => house else "-"
 pub fn pair_list(text: Str) -> List<Pair> {
   words = word_list(text.replace(",", ""))
   List.filled_by(words.size / 2, at => (words[2 * at], words[2 * at + 1]))
+}
+
+pub fn open_phone(width: Int = 390, height: Int = 844) -> BrowserTab {
+  tab = open_blank_tab()
+  tab.add_touch_screen()
+  tab.set_reduced_motion(true)
+  tab.resize(width, height)
+  tab.visit("/")
+  tab
 }
 
 pub fn choose(tab: BrowserTab, words: Str) {
