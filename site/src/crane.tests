@@ -1,5 +1,5 @@
 import random
-import test_tabs { BrowserTab, css, open_blank_tab, open_tab, wait }
+import test_tabs { BoundingBox, BrowserTab, css, open_blank_tab, open_tab, wait }
 import ./helpers { choose, go_to_street, houses, open_phone }
 
 with test_tabs
@@ -230,6 +230,104 @@ test "a slow tap on a built word in the tray takes it down" {
   expect houses(tab) == "EXTRA - - -"
   tab.click("Undo")
   expect houses(tab) == "EXTRA INK - -"
+}
+
+fn is_within(box: BoundingBox, x: F64, y: F64) -> Bool {
+  box.x <= x < box.x + box.width and box.y <= y < box.y + box.height
+}
+
+// The houses once a word has been dragged to a point: it swaps with a house, or leaves the street.
+fn after_drag(tab: BrowserTab, word: Str, x: F64, y: F64) -> Text {
+  before = houses(tab)
+  words = before.words().list()
+  lot = tab.bounding_boxes(css(".lot")).find_where(box => is_within(box, x, y))
+  displaced = lot.map(it => words[it]) else "-"
+  List
+    .filled_by(words.size, at => {
+      if at == lot { word } else if words[at] == word { displaced } else { words[at] }
+    })
+    .join(" ")
+}
+
+test "a finger that rests does just what a quick tap does, or else drags, and never both" {
+  set_time_limit(240s)
+  (seed, has_hint) = each((u64(3), false), (u64(2), true))
+  var dice = random.new(seed)
+  tab = open_phone()
+  choose(tab, "INK WOLF")
+  if has_hint { tab.click("Dowse for a hint") }
+  before = houses(tab)
+  var taps = 0, drags = 0
+  for _ in 0..12 {
+    is_house = dice.below(2) == 0
+    word = ["EXTRA", "INK", "PONY"][dice.below(if is_house { 2 } else { 3 })]
+    control = if is_house { css(".lot[aria-label$={word}]") } else { css(".tile", showing: word) }
+    box = tab.bounding_box(control)
+    x = max(box.x + [4.0, box.width / 2.0, box.width - 4.0][dice.below(3)], 16.0).round()
+    y = (box.y + box.height / 2.0).round()
+
+    // A drag near the screen's edge scrolls the picture, so its lot would depend on the timing.
+    reach = if 80.0 < x < 310.0 { 18 } else { 11 }
+    slide = List.filled_by(dice.between(1, 2), _ => (dice.between(-reach, reach), dice.below(4)))
+    (end_x, end_y) = (x + F64(slide[slide.size - 1].0), y + F64(slide[slide.size - 1].1))
+    var expected = after_drag(tab, word, end_x, end_y)
+    picture = tab.bounding_box(css(".stage"))
+    if slide.all(((dx, dy)) => dx * dx + dy * dy <= 144) and is_within(box, end_x, end_y) {
+      taps += 1
+      touch(tab, x, y, 20ms, [])
+      expected = houses(tab)
+      undo_to(tab, before, has_hint)
+    } else {
+      drags += 1
+    }
+
+    tab.finger_down(css("main"), x, y)
+    wait(Duration.from_ms(dice.between(280, 600)))
+    for (dx, dy) in slide { tab.finger_move(css("main"), x + F64(dx), y + F64(dy)) }
+    wait(100ms)
+    expect tab.bounding_box(css(".stage")) == picture
+    tab.finger_up()
+    expect (word, slide, houses(tab)) == (word, slide, expected)
+    undo_to(tab, before, has_hint)
+  }
+
+  expect taps > 2 and drags > 2
+}
+
+// Expects one Undo to be enough, and waits so that the next tap isn't the second of two.
+fn undo_to(tab: BrowserTab, before: Str, has_hint: Bool) {
+  is_back = houses(tab) == before and tab.is_visible("Build it for me") == has_hint
+  if not is_back { tab.press("ctrl+z") }
+  expect houses(tab) == before and tab.is_visible("Build it for me") == has_hint
+  wait(600ms)
+}
+
+// A phone may send no click after a long press. Here it takes a second finger to stop the click.
+test "a slow tap presses any button, even if the browser sends no click" {
+  set_time_limit(120s)
+  tab = open_phone()
+  choose(tab, "INK")
+  for (control, left) in [
+    ("Lot 2: INK", "EXTRA - - -"),
+    ("Lot 3: empty", "EXTRA - - -"),
+    ("ITEM", "EXTRA - ITEM -"),
+    ("Start over", "EXTRA - - -"),
+    ("Undo", "EXTRA - ITEM -"),
+  ] {
+    tab.finger_down(control, 10.0, 20.0)
+    wait(600ms)
+    tab.finger_down(css("h1"), 10.0, 10.0, finger: 2)
+    tab.finger_up(finger: 2)
+    tab.finger_up()
+    expect (control, houses(tab)) == (control, left)
+  }
+}
+
+test "a finger that rests on an empty lot can still swipe the picture" {
+  tab = open_phone()
+  lot = tab.bounding_box("Lot 2: empty")
+  touch(tab, lot.x + 60.0, lot.y + 100.0, 600ms, [(-90, 0)])
+  expect tab.bounding_box("Lot 2: empty").x < lot.x - 50.0
 }
 
 type Gesture = sliding_click | double_click | enter | tap | slow_tap | slow_sliding_tap
