@@ -16,6 +16,9 @@ It has been tried only in Chromium.
 - A mouse press is a click if it's let go on the same word or house, and was never more than 12
   pixels from where it began. One that goes further is a drag, and so is one that slides a few
   pixels and ends off what it pressed. A double click counts once, except on Undo.
+- A finger or a pen that has lifted a word has the same rule, so it taps or drags, and never both.
+  The picture doesn't scroll under it until it has gone past those 12 pixels. A tap on any button
+  does the same however slow it is.
 - **Dowse for a hint** clears a lot and gives away a hidden word, and **Build it for me** then builds
   its house. While the hint shows, any word that you choose in the tray goes on that lot and ends
   the hint. If the word stood on another lot, that one is left empty.
@@ -63,7 +66,7 @@ It has been tried only in Chromium.
 
 1. A move is whatever you do that changes the houses or the hint. Undo passes over anything else,
    such as only marking another lot. Marking one while a hint shows ends the hint, so that's a move.
-   A slow tap is one move at most.
+   One press of a finger is one move at most.
 2. Undo takes back moves one at a time, latest first, and never skips one. It puts back the houses,
    the marked lot, the message and the hint as they were just before the move. There's no redo.
 3. The houses that it puts back are saved, so they're the ones that you find after a reload.
@@ -166,8 +169,7 @@ answers is only tested.
   notebooks just the entries of both. A street has the saved houses if they've changed meanwhile,
   and otherwise the tab's own.
 - **Undo's history.** It gains a step just when the houses or the hint change, and keeps all the
-  earlier steps. Undo takes the latest step, if there's any, and no other. A slow tap may also
-  replace the latest step, and that this never loses an earlier move is only tested.
+  earlier steps. Undo takes the latest step, if there's any, and no other.
 - **Noting** a street adds the pairs that stand on it, and its river if it's complete. It adds nothing
   else, and takes nothing from any street's notebook.
 - **A notebook** has just those of its street's saved rivers that are complete. It has their pairs,
@@ -206,7 +208,8 @@ Only tested:
   same street as choosing the hint's word. The two call one function.
 - That each move reaches Undo's history, that Undo shows and saves the step that it takes, and that
   opening a street or another tab's move leaves nothing to undo.
-- That a slow tap is one move. That's false of some that slip, as REVIEWS.md shows.
+- That one press of a finger is one move at most, and that a slow tap does what a quick one does.
+  Touch was emulated, and not tried on a real phone.
 - That each move is saved with the result that it earned, in one tab or two, without replacing the
   rest of the save.
 - That a tab whose save failed goes on hearing other tabs, knows which save its work was made from,
@@ -216,7 +219,8 @@ Only tested:
   event of every page test.
 - All else that the page shows and does: drawing the lit letters, water and stars, the notebook, its
   marks and the strip, messages, telling a click from a drag, dragging, the keyboard and a phone's
-  screen. A double click that slides was only tried by hand.
+  screen. A double click that slides, a pen, and a touch while the picture is still gliding were
+  only tried by hand.
 
 ## The code
 
@@ -232,7 +236,8 @@ Only tested:
 | `pairs`, `notebook`, `marks` | The notebook's rules |
 | `progress`, `notes`, `salvage`, `saving` | What's saved, reading it back, and failed saves |
 | `game`, `history` | The state, the moves, and taking them back |
-| `app`, `tray`, `crane`, `undo_button`, `ending`, `atlas`, `help`, `notebook_sheet` | The views |
+| `clicks`, `crane` | Clicks, taps and drags |
+| `app`, `tray`, `undo_button`, `ending`, `atlas`, `help`, `notebook_sheet` | The views |
 | `scene/` | The picture, and its strip |
 
 The page uses Stet's look, icons, dialog, shortcuts and `extra/sortable/dragging`. It leaves out

@@ -20,6 +20,7 @@ view Page() {
         game.undo()
       }
     }
+    on.mount={clicks.listen()}
     on.keydown.escape={crane.cancel()}
     on.touchmove={if crane.load is not none { event.prevent_default() }}
   >

@@ -2,19 +2,16 @@
 import browser
 import page
 import extra/sortable/dragging { Point }
+import ./clicks { click_radius }
 import ./game
 
-// A mouse can slide 12 pixels from where it was pressed, and still click. The fraction allows for
-// the browser's rounding of positions.
-const click_radius = 12.001
-
-data Press { word: Text, start: Point, button: Element?, is_mouse: Bool }
+data Press { word: Text, start: Point, button: HTMLElement, is_mouse: Bool }
 
 pub var load: Text? = none
 pub var target: Int? = none
 
 // `dragging` reports a mouse after a few pixels, but its word isn't lifted until it has strayed
-// past `click_radius`.
+// past `click_radius`. It reports a finger that has rested, and that lifts its word at once.
 var followed: Press? = none
 var has_strayed = false
 
@@ -26,7 +23,7 @@ live drag = dragging.drag<Press>(
 )
 
 task scroll_at_edges {
-  run while @load is not none
+  run while @load is not none and @has_strayed
 
   scene = document.element("div#scene")
   var last_frame = await Window.next_frame()
@@ -39,9 +36,15 @@ task scroll_at_edges {
 }
 
 pub fn press(word: Str, event: PointerEvent) {
+  button = clicks.button_of(browser.event_of(event.handle) else return) else return
   start = Point { x: event.client_x, y: event.client_y }
   is_mouse = not event.touch and not event.pen
-  @drag.begin(Press { word, start, button: button_at(start), is_mouse }, event.handle)
+  @drag.begin(Press { word, start, button, is_mouse }, event.handle)
+
+  // The picture may still be gliding after the last move, and mustn't go on under a finger.
+  if not is_mouse and button.closest("#scene") is some(scene) {
+    scene.scroll_to(left: scene.scroll_left, behavior: :instant)
+  }
 }
 
 pub fn cancel() {
@@ -69,8 +72,10 @@ fn follow() {
   aim()
 }
 
-// Once the page has captured the pointer, the button that was pressed gets no click.
-fn prevent_click() { @drag.capture_in(document.body) }
+fn prevent_click() {
+  clicks.spend_press()
+  @drag.capture_in(document.body)
+}
 
 // A lot takes a drop anywhere in the picture above or below it.
 fn aim() {
@@ -86,14 +91,16 @@ fn aim() {
 fn drop() {
   pressed = @followed else return
 
-  // The browser sends a click to the button itself, and counts a double one.
-  is_click = not @has_strayed and button_at(@drag.pointer) == pressed.button
+  // A finger may have begun just off its button.
+  under = button_at(@drag.pointer)
+  is_on_button = under == pressed.button or under == button_at(pressed.start)
+  if @has_strayed or not is_on_button {
+    put_down(pressed.word)
+  } else if not pressed.is_mouse {
+    // The browser sends a mouse's click itself, and counts a double one.
+    clicks.tap(pressed.button)
+  }
 
-  // A slow tap drops the word as well, unless that would end the hint that the tap is answering.
-  is_drop = not is_click or (not pressed.is_mouse and game.hint is none)
-  before = copy game.position
-  if is_drop { put_down(pressed.word) }
-  if is_drop and is_click { game.await_click(before) }
   let_go()
 }
 

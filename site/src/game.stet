@@ -32,16 +32,13 @@ var cursor = 0
 
 var history = History()
 
-// Where a slow tap began, for as long as its click may still come.
-var tap_start: Position? = none
-
 pub live place = levels.place(@number)
 pub live river = River.under(@street)
 pub live standing = Standing.of(@street)
 pub live open_lot = @street.next_empty(@cursor)
 pub live notebook = @saved_notes.value.notebook(@number, @street.puzzle)
 pub live can_undo = @history.can_undo()
-pub live position = Position { lots: @street.lots, cursor: @cursor, message: @message, hint: @hint }
+live position = Position { lots: @street.lots, cursor: @cursor, message: @message, hint: @hint }
 live is_noted = @saved_notes.value.has_noted(@number, @street)
 
 // Each move saves the whole street, so the one on the page must never fall behind the save.
@@ -118,15 +115,6 @@ pub fn undo() {
   show_and_save(restored, earlier.cursor, earlier.message, earlier.hint)
 }
 
-// A slow tap drops its word, and then the browser may send a click at once. The two are one move.
-pub action await_click(start: Position) {
-  restart if running
-
-  @tap_start = start
-  await sleep(100ms)
-  @tap_start = none
-}
-
 // Takes up what other tabs have noted while this one was asleep.
 pub fn refresh_notebook() { @saved_notes.read_again() }
 
@@ -138,8 +126,7 @@ fn without_house(lot: Int) -> Street {
 
 fn make_move(take built: Street, lot: Int, news: Str, offered: Hint? = none) {
   if was_out_of_date() { return }
-  var before = copy @position
-  if @tap_start.take() is some(start) { before = @history.reopen(start, before) }
+  before = copy @position
   show_and_save(built, lot, news, offered)
   @history.record(before, @position)
 }

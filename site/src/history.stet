@@ -16,7 +16,7 @@ pub fn History.record(edit self, take before: Position, after: Position) {
   spec is_unchanged = old before.lots == after.lots and old before.hint == after.hint
   claim @earlier == if is_unchanged { old @earlier } else { old @earlier + [old before] }
 
-  if is_move(before, after) { @earlier.push(before) }
+  if before.lots != after.lots or before.hint != after.hint { @earlier.push(before) }
 }
 
 // Takes back the latest move, and no other, and returns the position just before it.
@@ -25,17 +25,4 @@ pub fn History.undo(edit self) -> Position? {
   claim old @earlier == if result is some(position) { @earlier + [position] } else { @earlier }
 
   @earlier.pop()
-}
-
-// Lets a move go on that has been recorded from `start` as far as `now`, by returning the position
-// to record the whole of it from. That's `now` if the history has been cleared since.
-pub fn History.reopen(edit self, start: Position, now: Position) -> Position {
-  // It takes no step but the latest, and hands that back to be recorded again.
-  claim old @earlier == @earlier or old @earlier == @earlier + [result]
-
-  if is_move(start, now) { @undo() else now } else { start }
-}
-
-fn is_move(before: Position, after: Position) -> Bool {
-  before.lots != after.lots or before.hint != after.hint
 }

@@ -17,18 +17,6 @@ test "marking another lot isn't a move, but getting or ending a hint is" {
   expect history.undo() is none
 }
 
-test "a move that goes on is one step, which never reaches back past a cleared history" {
-  (start, middle, end) = (with_house("extra"), with_house("ink"), with_house("item"))
-  var history = History()
-  expect history.reopen(start, middle) == middle
-
-  history.record(start, middle)
-  from = history.reopen(start, middle)
-  history.record(from, end)
-  expect history.earlier == [start]
-  expect history.reopen(end, Position { ..end, cursor: 0 }) == end and history.earlier == [start]
-}
-
 test "a long game is undone all the way, latest move first" {
   var history = History()
   for move in 0..5000 {
