@@ -1,7 +1,7 @@
 import json
 import random
 import test_tabs { BrowserTab, becomes_true, css, open_tab, wait }
-import ./helpers { choose, go_to_street, houses, message, spelled }
+import ./helpers { choose, go_to_street, houses, message, open_phone, spelled }
 import ./progress { Progress }
 
 with test_tabs
@@ -125,6 +125,43 @@ fn press_twice(tab: BrowserTab, twice: Twice) {
     :two_enters => {
       tab.press_in("Undo", "enter")
       tab.press("enter")
+    }
+  }
+}
+
+// Presses a point of the window, whatever is there.
+fn press_at(tab: BrowserTab, x: F64, y: F64, is_mouse: Bool) {
+  page = tab.bounding_box(css("html"))
+  if is_mouse {
+    tab.point_at(css("html"), x - page.x, y - page.y)
+    tab.pointer_down()
+    tab.pointer_up()
+  } else {
+    tab.finger_down(css("html"), x - page.x, y - page.y)
+    tab.finger_up()
+  }
+}
+
+test "a second press in Undo's spot undoes, however late it comes" {
+  set_time_limit(120s)
+  (width, height) = each((390, 844), (320, 568), (375, 667), (1280, 800))
+  is_mouse = width == 1280
+  tab = if is_mouse { open_tab("/") } else { open_phone(width: width, height: height) }
+  go_to_street(tab, 2)
+  for (is_dug_deeper, left) in [(false, "MODEL TACO - -"), (true, "MODEL TACO VETO -")] {
+    for pause in [700ms, 3s] {
+      tab.click("Start over")
+      choose(tab, "TACO VETO YARN")
+      if is_dug_deeper { tab.click("Dig deeper") }
+      wait(1s)
+      tab.focus("Undo")
+      undo = tab.bounding_box("Undo")
+      for _ in 0..2 {
+        press_at(tab, undo.x + undo.width / 2.0, undo.y + undo.height / 2.0, is_mouse)
+        wait(pause)
+      }
+
+      expect houses(tab) == left and tab.is_visible("Dowse for a hint")
     }
   }
 }
