@@ -1,7 +1,8 @@
 import json
 import random
-import test_tabs { BrowserTab, becomes_true, css, open_tab, wait }
+import test_tabs { BoundingBox, BrowserTab, becomes_true, css, open_tab, wait }
 import ./helpers { choose, go_to_street, houses, message, open_phone, spelled }
+import ./levels
 import ./progress { Progress }
 
 with test_tabs
@@ -164,6 +165,47 @@ test "a second press in Undo's spot undoes, however late it comes" {
       expect houses(tab) == left and tab.is_visible("Dowse for a hint")
     }
   }
+}
+
+// Pointing fails if anything covers the point, and a disabled button can't be pointed at.
+fn expect_undo_to_show(tab: BrowserTab, spot: BoundingBox) {
+  expect tab.bounding_box("Undo") == spot
+  if tab.is_disabled("Undo") { return }
+  for (x, y) in [(3.0, 3.0), (spot.width - 3.0, 3.0), (spot.width / 2.0, spot.height - 1.0)] {
+    tab.point_at("Undo", x, y)
+  }
+}
+
+test "on any screen, nothing that Undo brings back or takes away moves it or covers it" {
+  set_time_limit(240s)
+  var dice = random.new(u64(each(1..=6)))
+  (width, height) = (dice.between(320, [420, 1400][dice.below(2)]), dice.between(320, 900))
+  tab = open_phone(width: width, height: height)
+  go_to_street(tab, levels.Number(dice.between(1, levels.count)))
+  var moves = 0
+  while tab.count(css(".ending")) == 0 {
+    tab.press_in(css(".dowse"), "enter")
+    moves += 1
+  }
+
+  tab.press_in(css("#undo + button"), "enter")  // Dig deeper or Build it again.
+  tab.scroll_by(css("h1"), 0.0, F64(dice.below(600)))
+  tab.focus("Undo")
+  spot = tab.bounding_box("Undo")
+  expect is_on_screen(spot, width, height)
+  for undone in 0..=moves {
+    // This brings up the notice of a failed save.
+    if undone == 2 { tab.set_storage_full(true) }
+    press_at(tab, spot.x + spot.width / 2.0, spot.y + spot.height / 2.0, false)
+    wait(1s)
+    expect_undo_to_show(tab, spot)
+  }
+
+  expect tab.is_disabled("Undo") and tab.is_visible("Dismiss")
+}
+
+fn is_on_screen(box: BoundingBox, width: Int, height: Int) -> Bool {
+  0.0 <= box.x <= F64(width) - box.width and 0.0 <= box.y <= F64(height) - box.height
 }
 
 test "a double click on another button counts once, though Undo comes under it" {
