@@ -72,9 +72,9 @@ It has been tried only in Chromium.
 3. The houses that it puts back are saved, so they're the ones that you find after a reload.
 4. It goes back as far as when you opened the street. A reload, or opening any street, even the same
    one, leaves nothing to undo. The button then keeps its place, and is disabled.
-5. Every press counts, even the second of a double click. If a press moves the button, as when the
-   win's panel comes or goes, another in the same spot within half a second still undoes. The button
-   keeps the keyboard's focus while there's more to undo.
+5. Every press counts, even the second of a double click. The button stays at the middle of the
+   window's foot, even as the win's panel comes or goes, so another press in the same spot never
+   presses another button. It keeps the keyboard's focus while there's more to undo.
 6. It never takes away a win, a star or anything in the notebook, even one that the move earned.
 7. Each tab undoes its own moves. Once another tab changes the street's houses, there's nothing to
    undo, since going back would skip that tab's move. In a tab that slept through the change, Undo
@@ -208,6 +208,7 @@ Only tested:
   same street as choosing the hint's word. The two call one function.
 - That each move reaches Undo's history, that Undo shows and saves the step that it takes, and that
   opening a street or another tab's move leaves nothing to undo.
+- That nothing moves the Undo button or covers it, on screens from 320 pixels wide.
 - That one press of a finger is one move at most, and that a slow tap does what a quick one does.
   Touch was emulated, and not tried on a real phone.
 - That each move is saved with the result that it earned, in one tab or two, without replacing the
@@ -237,7 +238,7 @@ Only tested:
 | `progress`, `notes`, `salvage`, `saving` | What's saved, reading it back, and failed saves |
 | `game`, `history` | The state, the moves, and taking them back |
 | `clicks`, `crane` | Clicks, taps and drags |
-| `app`, `tray`, `undo_button`, `ending`, `atlas`, `help`, `notebook_sheet` | The views |
+| `app`, `tray`, `tools`, `ending`, `atlas`, `help`, `notebook_sheet` | The views |
 | `scene/` | The picture, and its strip |
 
 The page uses Stet's look, icons, dialog, shortcuts and `extra/sortable/dragging`. It leaves out

@@ -23,16 +23,11 @@ h2 small { margin-left: 0.4rem; color: #b4b6d4; font: 400 0.85rem var(--font-san
   max-width: 62rem;
   margin-inline: auto;
   outline: none;
-  padding: 0.3rem 0.9rem 0.8rem;
+  padding: 0.3rem 0.9rem var(--tools-room);
 }
 
 /* It has room for its longest message, so that the tray stays put. */
 .message { display: grid; align-items: center; min-height: 2lh; margin: 0; font: 1.125rem / 1.3 var(--font-heading); text-align: center; text-wrap: balance; }
-
-.tools { display: flex; flex-wrap: wrap; align-items: center; justify-content: center; gap: 0.3rem 0.6rem; }
-
-/* It has room for either label, so that a hint doesn't move Undo or rewrap the row. */
-.dowse { min-width: 11.5em; }
 
 @media (max-width: 40rem) {
   .menu button { padding-inline: 0.45rem; }

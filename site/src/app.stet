@@ -1,15 +1,15 @@
 import icons { Icon }
 import widgets/shortcuts
 import ./atlas { Atlas }
-import ./clicks { is_single }
+import ./clicks
 import ./crane
 import ./ending { Ending }
 import ./game
 import ./help { Help }
 import ./notebook_sheet { NotebookSheet }
 import ./scene/scene { Scene }
+import ./tools { Tools }
 import ./tray { Tray }
-import ./undo_button { StandIn, UndoButton }
 
 view Page() {
   <main
@@ -32,11 +32,10 @@ view Page() {
       } else {
         <p class="message" role="status">{game.message}</p>
         <Tray/>
-        <Tools/>
       }
+      <Tools/>
     </div>
     <crane.Load/>
-    <StandIn/>
   </main>
 }
 
@@ -72,20 +71,4 @@ view Header() {
   if @is_notebook_open { <NotebookSheet on.close={@is_notebook_open = false}/> }
   if @is_help_open { <Help on.close={@is_help_open = false}/> }
   if @is_atlas_open { <Atlas on.close={@is_atlas_open = false}/> }
-}
-
-view Tools() {
-  <div class="tools">
-    <button class="ghost dowse" on.click={if is_single(event) { game.ask_for_help() }}>
-      <Icon name={icons.wand_sparkles}/>
-      if game.hint is none { "Dowse for a hint" } else { "Build it for me" }
-    </button>
-    // These two stay side by side when the row wraps.
-    <div class="tools">
-      <UndoButton/>
-      <button class="ghost" on.click={if is_single(event) { game.start_over() }}>
-        <Icon name={icons.rotate_ccw}/>"Start over"
-      </button>
-    </div>
-  </div>
 }

@@ -73,6 +73,6 @@ test "the last street can be finished, and has no next" {
   }
 
   expect tab.is_visible("Tanner’s Burn reaches the harbor!")
-  expect tab.texts(css(".ending button")) == ["Undo", "Build it again"]
+  expect tab.texts(css(".workbench button")) == ["Undo", "Build it again"]
   expect tab.is_focused("Build it again")
 }

@@ -3,7 +3,7 @@ h3 { margin: 0; color: var(--water-light); font: 700 1.6rem / 1.2 var(--font-hea
 p { margin: 0; text-wrap: balance; }
 .story { font: italic 1.125rem / 1.35 var(--font-heading); }
 .depth { color: var(--faded); }
-.row { justify-content: center; }
+.row { --gap: 1rem; justify-content: center; }
 .found { color: var(--water-light); }
 
 .gauge { display: flex; flex-wrap: wrap; justify-content: center; gap: 8px 5px; margin-top: 0.6rem; }

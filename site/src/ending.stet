@@ -3,7 +3,6 @@ import ./clicks { is_single }
 import ./game
 import ./levels
 import ./narration
-import ./undo_button { UndoButton }
 
 // Takes the tray's place once the river reaches the harbor.
 pub view Ending() {
@@ -28,17 +27,8 @@ pub view Ending() {
         "None in this tray is deeper."
       }
     </p>
-    <p class="found">{narration.rivers_found(game.notebook)}</p>
     <div class="row">
-      <UndoButton/>
-      <button
-        class="ghost"
-        autofocus={following is none}
-        on.click={if is_single(event) { game.start_over() }}
-      >
-        <Icon name={icons.rotate_ccw}/>
-        if can_go_deeper { "Dig deeper" } else { "Build it again" }
-      </button>
+      <p class="found">{narration.rivers_found(game.notebook)}</p>
       if following is some(next) {
         <button class="primary" autofocus on.click={if is_single(event) { game.visit(next) }}>
           "Next street" <Icon name={icons.arrow_right}/>

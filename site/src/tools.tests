@@ -71,7 +71,7 @@ test "Undo takes back digging deeper" {
   expect tab.texts(css(".depth")) == ["Your river is 12 letters deep. This tray hides one of 14."]
 }
 
-test "Undo on the win's panel takes back choosing a river" {
+test "Undo under the win's panel takes back choosing a river" {
   set_time_limit(120s)
   tab = won_street_2()
   tab.click("Dig deeper")
@@ -79,7 +79,7 @@ test "Undo on the win's panel takes back choosing a river" {
   choose(tab, "POEM")
   tab.click("Notebook")
   tab.click(css(".river"))
-  tab.click(css(".ending button", text: "Undo"))
+  tab.click("Undo")
   expect houses(tab) == "MODEL - - POEM" and marked(tab) == "Lot 2: empty"
   expect tab.is_visible(css(".tray"))
 }
@@ -116,8 +116,6 @@ test "two quick presses undo two moves, even as the win's panel goes or comes" {
   tab.click("Build it again")
   press_twice(tab, twice)
   expect houses(tab) == "EXTRA INK ITEM -"
-  wait(1s)
-  expect tab.count(css(".stand-in")) == 0
 }
 
 fn press_twice(tab: BrowserTab, twice: Twice) {
@@ -208,17 +206,12 @@ fn is_on_screen(box: BoundingBox, width: Int, height: Int) -> Bool {
   0.0 <= box.x <= F64(width) - box.width and 0.0 <= box.y <= F64(height) - box.height
 }
 
-test "a double click on another button counts once, though Undo comes under it" {
+test "a double click on the button beside Undo counts once" {
   set_time_limit(120s)
   tab = open_tab("/")
   tab.set_reduced_motion(true)
   tab.resize(430, 900)
-  choose(tab, "INK ITEM")
-  undo = tab.bounding_box("Undo")
-  choose(tab, "PONY")
-  again = tab.bounding_box("Build it again")
-  expect again.overlaps(undo)
-  tab.point_at("Build it again", max(undo.x - again.x, 0.0) + 8.0, max(undo.y - again.y, 0.0) + 2.0)
+  choose(tab, "INK ITEM PONY")
   tab.double_click("Build it again")
   expect houses(tab) == "EXTRA - - -"
 }
@@ -336,7 +329,7 @@ test "on a small phone, Undo and the buttons beside it fit, and Undo keeps its p
   expect tab.bounding_box("Undo") == while_disabled
 
   choose(tab, "ITEM PONY")
-  expect_buttons_to_fit(tab, ["Undo", "Build it again", "Next street"])
+  expect_buttons_to_fit(tab, ["Next street", "Undo", "Build it again"])
 }
 
 fn expect_buttons_to_fit(tab: BrowserTab, labels: [Str]) {
