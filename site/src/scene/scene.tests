@@ -1,5 +1,5 @@
 import test_tabs { BrowserTab, becomes_true, css, open_tab }
-import ../helpers { choose }
+import ../helpers { choose, go_to_street, message, open_phone }
 
 with test_tabs
 
@@ -72,6 +72,32 @@ test "on a phone, the street scrolls to the open lot, and at last to the harbor"
   choose(tab, "PONY")
   expect comes_into_view(tab, css(".boat"))
   expect not tab.overflows_horizontally(css("html"))
+}
+
+fn swipe(tab: BrowserTab, pixels: F64) {
+  tab.finger_down(css("#scene"), 160.0, 250.0)
+  tab.finger_move(css("#scene"), 160.0 + pixels, 250.0)
+  tab.finger_up()
+}
+
+test "a hint brings its lot back after a swipe" {
+  set_time_limit(120s)
+  tab = open_phone()
+  go_to_street(tab, 12)
+  choose(tab, "STAMP UMPIRE EFFORT")
+  for _ in 0..2 { swipe(tab, 225.0) }
+  expect tab.bounding_box(css(".stage")).x == 0.0
+  tab.click("Dowse for a hint")
+  expect message(tab).ends_with("TROUT.") and comes_into_view(tab, "Lot 5: empty")
+}
+
+test "the marked lot stays in view when the phone is turned upright" {
+  set_time_limit(120s)
+  tab = open_phone(width: 844, height: 390)
+  go_to_street(tab, 12)
+  choose(tab, "STAMP UMPIRE EFFORT")
+  tab.resize(phone_width, 844)
+  expect comes_into_view(tab, "Lot 5: empty")
 }
 
 test "on a phone, the street scrolls under a word that's held at its edge" {
