@@ -1,5 +1,7 @@
-import test_tabs { BrowserTab, becomes_true, css, open_tab }
+import random
+import test_tabs { BrowserTab, becomes_true, css, open_tab, wait }
 import ../helpers { choose, go_to_street, message, open_phone }
+import ../levels
 
 with test_tabs
 
@@ -55,10 +57,10 @@ test "the spring opens with the first cellar, and the harbor fills only with the
 
 const phone_width = 390
 
-fn comes_into_view(tab: BrowserTab, target: Str) -> Bool {
+fn comes_into_view(tab: BrowserTab, target: Str, width: Int = phone_width) -> Bool {
   becomes_true(3s, () => {
     box = tab.bounding_box(target)
-    box.x >= 0.0 and box.x + box.width <= F64(phone_width)
+    box.x >= 0.0 and box.x + box.width <= F64(width)
   })
 }
 
@@ -98,6 +100,45 @@ test "the marked lot stays in view when the phone is turned upright" {
   choose(tab, "STAMP UMPIRE EFFORT")
   tab.resize(phone_width, 844)
   expect comes_into_view(tab, "Lot 5: empty")
+}
+
+test "a swipe is left alone until a hint or a new width shows the whole marked lot" {
+  set_time_limit(240s)
+  var dice = random.new(u64(each(1..=3)))
+  var width = phone_width
+  tab = open_phone()
+  go_to_street(tab, levels.Number(dice.between(12, levels.count)))
+  marked = css(".lot[aria-current=true]")
+  for _ in 0..8 {
+    tab.press_in(css("#lot-{dice.below(tab.count(css(".lot")))}"), "enter")
+    way = dice.below(3)
+
+    // Marking its lot again ends a hint, and Undo will bring it back.
+    if way == 0 {
+      tab.click("Dowse for a hint")
+      tab.press_in(marked, "enter")
+    }
+
+    swipe(tab, if tab.bounding_box(css(".stage")).x < -150.0 { 150.0 } else { -150.0 })
+    swiped = tab.bounding_box(css(".stage")).x
+    tab.resize(width, dice.between(700, 900))
+    tab.click("Notebook")
+    tab.click("Close")
+    wait(1s)
+    expect tab.bounding_box(css(".stage")).x == swiped
+
+    match way {
+      0 => tab.click("Undo")
+      1 => tab.click("Dowse for a hint")
+      else => {
+        width = if width > 400 { dice.between(320, 400) } else { dice.between(401, 500) }
+        tab.resize(width, 844)
+      }
+    }
+
+    expect tab.is_visible("Build it for me") == (way < 2)
+    expect comes_into_view(tab, marked, width: width)
+  }
 }
 
 test "on a phone, the street scrolls under a word that's held at its edge" {
