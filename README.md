@@ -32,6 +32,8 @@ It has been tried only in Chromium.
   changes nothing, not even a hint.
 - Where the picture is too wide for the screen, a strip under it shows the whole street: each lot's
   word, the marked lot and the flooded cellars. It's only to look at.
+- That picture scrolls sideways to show the whole marked lot when a hint appears or the window's
+  width changes. A swipe is left alone until then, or until a move marks another place.
 - **Rivers** opens any street, and **How to play** can look up a word. The browser keeps your progress.
 
 ## The rules
@@ -219,7 +221,7 @@ Only tested:
   pairs and river are noted, and that a hint's lot is empty and marked. These are checked after every
   event of every page test.
 - All else that the page shows and does: drawing the lit letters, water and stars, the notebook, its
-  marks and the strip, messages, telling a click from a drag, dragging, the keyboard and a phone's
+  marks and the strip, scrolling, messages, telling a click from a drag, dragging, the keyboard and a phone's
   screen. A double click that slides, a pen, and a touch while the picture is still gliding were
   only tried by hand.
 

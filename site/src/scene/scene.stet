@@ -17,15 +17,30 @@ live worksite = @plan.edges[game.open_lot else (game.river.reach() + 1)]
 
 pub view Scene() {
   var is_too_wide = false
+  var window_width = 0.0
 
   fn watch_width(frame: HTMLElement) {
-    ResizeObserver(_ => @is_too_wide = frame.scroll_width > frame.client_width).observe(frame)
+    ResizeObserver(_ => {
+      @is_too_wide = frame.scroll_width > frame.client_width
+      @window_width = window.inner_width
+    }).observe(frame)
+  }
+
+  task follow_worksite {
+    restart on @worksite
+
+    await show_worksite()
+  }
+
+  // A swipe or a new width can hide the marked lot, though it hasn't moved along the street.
+  task find_marked_lot {
+    restart on game.hint, @window_width
+
+    if game.open_lot is not none { await show_worksite() }
   }
 
   // On a narrow screen, only part of the street shows.
-  task keep_worksite_in_view {
-    restart on @worksite
-
+  fn show_worksite() {
     await next_draw()
     frame = document.element("div#scene")
     x = F64(frame.scroll_width) * F64(@worksite) / F64(@plan.width)
