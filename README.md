@@ -108,6 +108,14 @@ It has been tried only in Chromium.
    read stays in the save unseen, since it may be a river from a version that knows more words. A
    browser has no lock on a save, so if two tabs move within a few milliseconds, one's may be lost.
 
+## Limits
+
+- Two quick taps close together may count as one double tap, even on different words.
+- Two fingers that rest on a house may drag it.
+- Enter presses whatever has the focus, even Next street.
+- A damaged save isn't announced, and a dismissed notice of a failed save needn't come back.
+- What a tab couldn't save is lost if it's reloaded or closed before a move that has room.
+
 ## The words
 
 A word counts if it's in `site/src/words/known.txt`, which has about 8,700 of three to eight
@@ -221,9 +229,9 @@ Only tested:
   pairs and river are noted, and that a hint's lot is empty and marked. These are checked after every
   event of every page test.
 - All else that the page shows and does: drawing the lit letters, water and stars, the notebook, its
-  marks and the strip, scrolling, messages, telling a click from a drag, dragging, the keyboard and a phone's
-  screen. A double click that slides, a pen, and a touch while the picture is still gliding were
-  only tried by hand.
+  marks and the strip, scrolling, messages, telling a click from a drag, dragging, the keyboard and
+  a phone's screen. A double click that slides, a pen, and a touch while the picture is still
+  gliding were only tried by hand.
 
 ## The code
 
