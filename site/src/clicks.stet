@@ -28,7 +28,7 @@ pub fn listen() {
 
 pub fn spend_press() { @is_spent = true }
 
-// Does just what a quick tap does.
+// Does just what a quick tap does. Stet counts `click` as navigation, but no button here is a link.
 pub action tap(button: HTMLElement) {
   overlap if running
 

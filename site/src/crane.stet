@@ -36,7 +36,8 @@ task scroll_at_edges {
 }
 
 pub fn press(word: Str, event: PointerEvent) {
-  button = clicks.button_of(browser.event_of(event.handle) else return) else return
+  down = browser.event_of(event.handle) else return
+  button = clicks.button_of(down) else return
   start = Point { x: event.client_x, y: event.client_y }
   is_mouse = not event.touch and not event.pen
   @drag.begin(Press { word, start, button, is_mouse }, event.handle)
