@@ -13,6 +13,7 @@ It has been tried only in Chromium.
 - Choose a word in the tray to build it on the marked lot, or drag it to any lot. A finger rests on
   a word to lift it. Tab and Enter work too.
 - Choose a house, or its word in the tray, to take it down. Drag one house onto another to swap them.
+  A house that's dropped off the street comes down, even on the strip.
 - A mouse press is a click if it's let go on the same word or house, and was never more than 12
   pixels from where it began. One that goes further is a drag, and so is one that slides a few
   pixels and ends off what it pressed. A double click counts once, except on Undo.
@@ -33,7 +34,8 @@ It has been tried only in Chromium.
 - Where the picture is too wide for the screen, a strip under it shows the whole street: each lot's
   word, the marked lot and the flooded cellars. It's only to look at.
 - That picture scrolls sideways to show the whole marked lot when a hint appears or the window's
-  width changes. A swipe is left alone until then, or until a move marks another place.
+  width changes. A swipe is left alone until then, or until a move marks another place. With no
+  marked lot, a new width leaves the picture alone.
 - **Rivers** opens any street, and **How to play** can look up a word. The browser keeps your progress.
 
 ## The rules
@@ -111,6 +113,7 @@ It has been tried only in Chromium.
 ## Limits
 
 - Two quick taps close together may count as one double tap, even on different words.
+- On a short screen, you may have to scroll to see any of the tray.
 - Two fingers that rest on a house may drag it.
 - Enter presses whatever has the focus, even Next street.
 - A damaged save isn't announced, and a dismissed notice of a failed save needn't come back.
