@@ -1,5 +1,5 @@
 import test_tabs { BrowserTab, css, open_tab }
-import ./helpers { choose, houses, message }
+import ./helpers { choose, go_to_street, houses, message }
 import ./levels
 
 with test_tabs
@@ -59,8 +59,7 @@ test "the game says why a cellar is wet or dry" {
 // Opens a street, takes down the house that's given, and builds the words from a lot on.
 fn street_with(number: levels.Number, lot: Int, words: Str) -> BrowserTab {
   tab = open_tab("/")
-  tab.click("Rivers")
-  tab.click("Street {number}, {levels.place(number).river}, still buried")
+  go_to_street(tab, number, listed_as: "{levels.place(number).river}, still buried")
   tab.click(css("#lot-0"))
   if lot > 1 { tab.click("Lot {lot}: empty") }
   choose(tab, words)

@@ -1,18 +1,16 @@
 import test_tabs { css, open_tab }
-import ./helpers { choose, houses }
+import ./helpers { choose, go_to_street, houses, tally }
 
 with test_tabs
 
 test "any street can be visited, and each is kept as it was left" {
   tab = open_tab("/")
   choose(tab, "INK")
-  tab.click("Rivers")
-  expect tab.texts(css(".tally span")) == ["0 of 100 flowing", "0 at full depth"]
+  expect tally(tab) == ["0 of 100 flowing", "0 at full depth"]
   expect tab.count(css(".entry")) == 100
   tab.click("Street 5, The Poddle, still buried")
   expect houses(tab) == "TUNDRA - - - -"
-  tab.click("Rivers")
-  tab.click("Street 1, The Walbrook, still buried")
+  go_to_street(tab, 1, listed_as: "The Walbrook, still buried")
   expect houses(tab) == "EXTRA INK - -"
 }
 
@@ -23,8 +21,7 @@ test "a river keeps its best standing when its street is taken down" {
   choose(tab, "TACO VETO YARN")
   tab.click("Dig deeper")
   tab.reload()
-  tab.click("Rivers")
-  expect tab.texts(css(".tally span")) == ["2 of 100 flowing", "1 at full depth"]
+  expect tally(tab) == ["2 of 100 flowing", "1 at full depth"]
   expect tab.is_visible("Street 1, The Walbrook, at its deepest")
   expect tab.is_visible("Street 2, The Fleet, flowing")
   expect tab.name_of(css(".entry[aria-current=true]")) == "Street 2, The Fleet, flowing"
@@ -41,8 +38,7 @@ test "a saved street that the game doesn't have isn't counted" {
   visits = [0, 1, 100, 101].map(number => "[{number}," + `{"lots":[],"best":"deepest"}]`)
   tab = open_tab("/")
   tab.store(:local, "progress", `{"visits":[` + visits.join(",") + `]}`)
-  tab.click("Rivers")
-  expect tab.texts(css(".tally span")) == ["2 of 100 flowing", "2 at full depth"]
+  expect tally(tab) == ["2 of 100 flowing", "2 at full depth"]
 }
 
 test "one tab doesn't undo another's win" {
@@ -65,8 +61,7 @@ test "a tab that hasn't yet heard of another's win doesn't undo it" {
 
 test "the last street can be finished, and has no next" {
   tab = open_tab("/")
-  tab.click("Rivers")
-  tab.click("Street 100, Tanner’s Burn, still buried")
+  go_to_street(tab, 100, listed_as: "Tanner’s Burn, still buried")
   for _ in 1..tab.count(css(".lot")) {
     tab.click("Dowse for a hint")
     tab.click("Build it for me")

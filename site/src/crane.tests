@@ -1,6 +1,6 @@
 import random
-import test_tabs { BoundingBox, BrowserTab, css, open_blank_tab, open_tab, wait }
-import ./helpers { choose, go_to_street, houses, open_phone }
+import test_tabs { BoundingBox, BrowserTab, css, open_tab, wait }
+import ./helpers { choose, go_to_street, houses, open_phone, open_tablet }
 
 with test_tabs
 
@@ -129,9 +129,7 @@ test "Escape gives up a press that has slid only a little" {
 
 test "a finger rests on a word to lift it, and an interrupted touch builds nothing" {
   is_interrupted = each(false, true)
-  tab = open_blank_tab()
-  tab.add_touch_screen()
-  tab.visit("/")
+  tab = open_tablet()
   tab.finger_down("INK", 10.0, 10.0)
   wait(600ms)
   tab.finger_move("Lot 3: empty", 40.0, 100.0)
@@ -141,9 +139,7 @@ test "a finger rests on a word to lift it, and an interrupted touch builds nothi
 }
 
 test "a finger lifts a word without moving, and a slow tap that slides builds it once" {
-  tab = open_blank_tab()
-  tab.add_touch_screen()
-  tab.visit("/")
+  tab = open_tablet()
   tab.finger_down("INK", 10.0, 10.0)
   wait(600ms)
   expect tab.texts(css(".load")) == ["INK"]
@@ -154,9 +150,7 @@ test "a finger lifts a word without moving, and a slow tap that slides builds it
 
 test "Undo takes a slow tap as one move" {
   set_time_limit(120s)
-  tab = open_blank_tab()
-  tab.add_touch_screen()
-  tab.visit("/")
+  tab = open_tablet()
   choose(tab, "INK ITEM")
   before = tab.screen()
   tap_slowly(tab, "Lot 2: INK")
@@ -335,10 +329,7 @@ type Gesture = sliding_click | double_click | enter | tap | slow_tap | slow_slid
 test "a hint's word goes to the hint's lot, whichever way it's chosen" {
   set_time_limit(120s)
   gesture = Gesture.all[each(0..Gesture.all.size)]
-  tab = open_blank_tab()
-  tab.add_touch_screen()
-  tab.set_reduced_motion(true)
-  tab.visit("/")
+  tab = open_phone(width: 1280, height: 800)
   choose(tab, "ITEM PONY INK")
   tab.click("Dowse for a hint")
   match gesture {

@@ -1,7 +1,7 @@
 import json
 import random
 import test_tabs { css, open_blank_tab, open_tab }
-import ./helpers { choose, go_to_street, houses, message }
+import ./helpers { choose, go_to_street, houses, message, read_notebook, tally }
 
 with test_tabs
 
@@ -33,8 +33,7 @@ test "every kind of move is saved" {
 
 test "a street that's only been opened is the one that a reload comes back to" {
   tab = open_tab("/")
-  tab.click("Rivers")
-  tab.click("Street 5, The Poddle, still buried")
+  go_to_street(tab, 5, listed_as: "The Poddle, still buried")
   tab.reload()
   expect houses(tab) == "TUNDRA - - - -"
 }
@@ -42,8 +41,7 @@ test "a street that's only been opened is the one that a reload comes back to" {
 test "two tabs on different streets keep each other's houses and wins" {
   first = open_tab("/")
   second = open_tab("/")
-  second.click("Rivers")
-  second.click("Street 2, The Fleet, still buried")
+  go_to_street(second, 2, listed_as: "The Fleet, still buried")
   for (one, other) in [("INK", "TACO"), ("ITEM", "VETO"), ("PONY", "YARN")] {
     choose(first, one)
     choose(second, other)
@@ -51,9 +49,9 @@ test "two tabs on different streets keep each other's houses and wins" {
 
   first.reload()
   expect houses(first) == "MODEL TACO VETO YARN"
-  first.click("Rivers")
-  expect first.texts(css(".tally span")) == ["2 of 100 flowing", "1 at full depth"]
-  first.click("Street 1, The Walbrook, at its deepest")
+  expect tally(first) == ["2 of 100 flowing", "1 at full depth"]
+  first.click("Close")
+  go_to_street(first, 1, listed_as: "The Walbrook, at its deepest")
   expect houses(first) == "EXTRA INK ITEM PONY"
 }
 
@@ -111,8 +109,7 @@ test "a tab that missed moves on another street goes on with its own, and can vi
   expect houses(tab) == "EXTRA INK - -"
 
   tab.store(:local, "progress", save.replace("taco", "yarn"), is_heard: false)
-  tab.click("Rivers")
-  tab.click("Street 2, The Fleet, still buried")
+  go_to_street(tab, 2, listed_as: "The Fleet, still buried")
   tab.reload()
   expect houses(tab) == "MODEL YARN - -"
 }
@@ -148,13 +145,11 @@ test "a hint lasts until another tab changes its street" {
   first = open_tab("/")
   second = open_tab("/")
   first.click("Dowse for a hint")
-  second.click("Rivers")
-  second.click("Street 2, The Fleet, still buried")
+  go_to_street(second, 2, listed_as: "The Fleet, still buried")
   choose(second, "TACO")
   expect first.is_visible("Build it for me") and houses(first) == "EXTRA - - -"
 
-  second.click("Rivers")
-  second.click("Street 1, The Walbrook, still buried")
+  go_to_street(second, 1, listed_as: "The Walbrook, still buried")
   choose(second, "WOLF")
   expect first.is_visible("Dowse for a hint")
   expect message(first) == "This street was changed in another tab."
@@ -181,16 +176,14 @@ test "a save whose current street is 101 keeps its star, before and after the ne
   tab = open_tab("/")
   tab.store(:local, "progress", save)
   tab.reload()
-  tab.click("Rivers")
-  expect tab.texts(css(".tally span")) == ["1 of 100 flowing", "1 at full depth"]
+  expect tally(tab) == ["1 of 100 flowing", "1 at full depth"]
   tab.press("escape")
   choose(tab, "INK")
   expect tab.stored(:local, "progress.replaced") == save
 
   tab.reload()
   expect houses(tab) == "EXTRA INK - -"
-  tab.click("Rivers")
-  tab.click("Street 23, Tanner’s Creek, at its deepest")
+  go_to_street(tab, 23, listed_as: "Tanner’s Creek, at its deepest")
   expect houses(tab) == "IDOL - EASEL - - - -"
 }
 
@@ -239,9 +232,9 @@ test "a tab whose save failed saves again once there's room, and keeps another t
   choose(first, "TACO VETO TALENT")
   first.reload()
   expect houses(first) == "MODEL TACO VETO TALENT"
-  first.click("Rivers")
-  expect first.texts(css(".tally span")) == ["2 of 100 flowing", "2 at full depth"]
-  first.click(css(".entry[aria-label^='Street 3,']"))
+  expect tally(first) == ["2 of 100 flowing", "2 at full depth"]
+  first.click("Close")
+  go_to_street(first, 3)
   expect houses(first) == "PASTE AMBER - -"
 }
 
@@ -260,9 +253,7 @@ test "saved houses stand over unsaved ones, whose star and river are kept" {
   choose(first, "WOLF")
   first.reload()
   expect houses(first) == "EXTRA PONY WOLF -"
-  first.click("Notebook")
-  expect first.texts(css(".river b")) == ["EXTRA INK ITEM PONY"]
-  first.click("Close")
+  expect read_notebook(first, part: ".river b") == ["EXTRA INK ITEM PONY"]
   first.click("Rivers")
   expect first.is_visible("Street 1, The Walbrook, at its deepest")
 }
@@ -281,8 +272,7 @@ test "a move that only brings a sleeping tab up to date still saves its star and
   expect houses(tab) == "EXTRA PONY - -"
   expect tab.stored(:local, "progress") == save.replace("buried", "deepest")
   tab.reload()
-  tab.click("Notebook")
-  expect tab.texts(css(".river b")) == ["EXTRA INK ITEM PONY"]
+  expect read_notebook(tab, part: ".river b") == ["EXTRA INK ITEM PONY"]
 }
 
 test "a street that won its star before the game knew VERGED keeps its houses and the star" {
@@ -296,14 +286,12 @@ test "a street that won its star before the game knew VERGED keeps its houses an
   expect tab.texts(css(".depth")) == ["Your river is 33 letters deep. This tray hides one of 34."]
 
   // A visit saves the street again, and so does starting over.
-  tab.click("Rivers")
-  tab.click("Street 23, Tanner’s Creek, at its deepest")
+  go_to_street(tab, 23, listed_as: "Tanner’s Creek, at its deepest")
   tab.click("Dig deeper")
   expect houses(tab) == "IDOL - - - - - -"
   tab.reload()
-  tab.click("Rivers")
+  expect tally(tab) == ["1 of 100 flowing", "1 at full depth"]
   expect tab.is_visible("Street 23, Tanner’s Creek, at its deepest")
-  expect tab.texts(css(".tally span")) == ["1 of 100 flowing", "1 at full depth"]
 }
 
 test "houses that a newly learned word completes keep the star that they're shown to win" {

@@ -11,10 +11,13 @@ pub fn sample_puzzle() -> Puzzle {
   Puzzle.of(tray, [:anything, :length(5), :anything]) else panic("it has a complete street")
 }
 
-// Builds a street of the sample puzzle from its words, with a dash for an empty lot.
-pub fn street_of(words: Str) -> Street {
-  Street.restored(sample_puzzle(), words.words().list().map(word => some(Text(word))))
+// Reads a row of words, with a dash for an empty lot.
+pub fn lots_of(words: Str) -> List<Text?> {
+  word_list(words).map(word => if word == "-" { none } else { some(word) })
 }
+
+// Builds a street of the sample puzzle.
+pub fn street_of(words: Str) -> Street { Street.restored(sample_puzzle(), lots_of(words)) }
 
 pub fn spelled(street: Street) -> Text { street.lots.map(house => house else "-").join(" ") }
 
@@ -24,14 +27,17 @@ pub fn pair_list(text: Str) -> List<Pair> {
   List.filled_by(words.size / 2, at => (words[2 * at], words[2 * at + 1]))
 }
 
-pub fn open_phone(width: Int = 390, height: Int = 844) -> BrowserTab {
+// Opens the page on a touch screen.
+pub fn open_phone(width: Int = 390, height: Int = 844, is_animated: Bool = false) -> BrowserTab {
   tab = open_blank_tab()
   tab.add_touch_screen()
-  tab.set_reduced_motion(true)
+  tab.set_reduced_motion(not is_animated)
   tab.resize(width, height)
   tab.visit("/")
   tab
 }
+
+pub fn open_tablet() -> BrowserTab { open_phone(width: 1280, height: 800, is_animated: true) }
 
 pub fn choose(tab: BrowserTab, words: Str) {
   for word in words.words() { tab.click(css(".tile .word", text: word)) }
@@ -48,9 +54,30 @@ pub fn houses(tab: BrowserTab) -> Text {
   words.join(" ")
 }
 
-pub fn go_to_street(tab: BrowserTab, number: levels.Number) {
+pub fn marked_lot(tab: BrowserTab) -> Text { tab.name_of(css(".lot[aria-current=true]")) }
+
+// With `listed_as`, such as "The Fleet, flowing", Rivers has to give the street that name and
+// result.
+pub fn go_to_street(tab: BrowserTab, number: levels.Number, listed_as: Str? = none) {
   tab.click("Rivers")
-  tab.click(css(".entry[aria-label^='Street {number},']"))
+  match listed_as {
+    some(label) => tab.click("Street {number}, {label}")
+    none => tab.click(css(".entry[aria-label^='Street {number},']"))
+  }
+}
+
+// Opens Rivers, reads its two totals, and leaves it open.
+pub fn tally(tab: BrowserTab) -> List<Text> {
+  tab.click("Rivers")
+  tab.texts(css(".tally span"))
+}
+
+// Opens the notebook, reads its headings and entries, and closes it.
+pub fn read_notebook(tab: BrowserTab, part: Str = ".leaf h3, .leaf li") -> List<Text> {
+  tab.click("Notebook")
+  lines = tab.texts(css(part))
+  tab.click("Close")
+  lines
 }
 
 pub fn message(tab: BrowserTab) -> Text { tab.texts(css(".message")).join("") }

@@ -18,7 +18,7 @@ test "a mark goes by the noted pairs on both sides of the lot" {
 }
 
 // Reads the marked words as a screen reader would, and checks that each is written the same way.
-fn marked(tab: BrowserTab) -> List<Text> {
+fn marked_words(tab: BrowserTab) -> List<Text> {
   var names = List<Text>()
   for at, written in tab.texts(css(".tile")) {
     name = tab.name_of(css(".tile:nth-child({at + 1})"))
@@ -34,12 +34,12 @@ test "words that were tried are marked, keep their places and can be built" with
   tab = open_tab("/")
   tab.set_reduced_motion(true)
   places = tab.bounding_boxes(css(".tile"))
-  expect marked(tab).is_empty()
+  expect marked_words(tab).is_empty()
   choose(tab, "PONY PONY INK INK")
-  expect marked(tab) == ["INK, floods", "PONY, dry"]
+  expect marked_words(tab) == ["INK, floods", "PONY, dry"]
   tab.click("Start over")
   tab.reload()
-  expect marked(tab) == ["INK, floods", "PONY, dry"]
+  expect marked_words(tab) == ["INK, floods", "PONY, dry"]
   expect tab.bounding_boxes(css(".tile")) == places
   tab.click("PONY, dry")
   expect houses(tab) == "EXTRA PONY - -"
@@ -50,13 +50,13 @@ test "the marks follow the marked lot, and tell nothing of an untried pair" with
   tab = open_tab("/")
   choose(tab, "ITEM PONY INK")
   tab.drag("Lot 4: INK", "Lot 2: ITEM")
-  expect marked(tab).is_empty()
+  expect marked_words(tab).is_empty()
   tab.click("Lot 2: INK")
-  expect marked(tab) == ["INK, dry"]
+  expect marked_words(tab) == ["INK, dry"]
   tab.click("Lot 3: PONY")
-  expect marked(tab) == ["PONY, dry"]
+  expect marked_words(tab) == ["PONY, dry"]
   tab.click(each("Lot 2: empty", "Dowse for a hint"))
-  expect marked(tab) == ["INK, floods"]
+  expect marked_words(tab) == ["INK, floods"]
 }
 
 test "a click that slides from a word onto its mark builds it" with test_tabs {

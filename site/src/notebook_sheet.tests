@@ -1,51 +1,43 @@
 import json
 import random
 import test_tabs { BrowserTab, css, open_blank_tab, open_tab }
-import ./helpers { choose, go_to_street, houses }
+import ./helpers { choose, go_to_street, houses, read_notebook, tally }
 import ./levels
 import ./notes { Notes, PairEntry, RiverEntry }
 
 with test_tabs
-
-// Opens the notebook, reads its headings and entries, and closes it.
-fn look(tab: BrowserTab, part: Str = ".leaf h3, .leaf li") -> List<Text> {
-  tab.click("Notebook")
-  lines = tab.texts(css(part))
-  tab.click("Close")
-  lines
-}
 
 const extra_ink = "EXTRA INK: RAIN (watery), TRAIN (any word)"
 
 test "dowsing notes nothing, a hint outlasts the notebook, and what it builds is noted" {
   set_time_limit(120s)
   tab = open_tab("/")
-  blank = look(tab)
+  blank = read_notebook(tab)
   expect blank == ["Rivers found: 0 of 2", "Joins found: 0 of 10", "Dead ends"]
   tab.click("Dowse for a hint")
   before = (tab.screen(), tab.stored(:local, "progress"))
-  expect look(tab) == blank
+  expect read_notebook(tab) == blank
   expect (tab.screen(), tab.stored(:local, "progress")) == before
   tab.click("Build it for me")
-  expect look(tab, part: ".leaf li") == [extra_ink]
+  expect read_notebook(tab, part: ".leaf li") == [extra_ink]
 
   go_to_street(tab, 3)
   choose(tab, "AMBER")
-  expect look(tab)[1..]
+  expect read_notebook(tab)[1..]
     == ["Joins found: 1 of 17", "PASTE AMBER: STEAM (5 letters, any word, watery)", "Dead ends"]
   go_to_street(tab, 1)
-  expect look(tab, part: ".leaf li") == [extra_ink]
+  expect read_notebook(tab, part: ".leaf li") == [extra_ink]
 }
 
 test "pairs outlast their houses, starting over and a reload" {
   tab = open_tab("/")
   choose(tab, "PONY PONY INK INK")
-  noted = look(tab)
+  noted = read_notebook(tab)
   expect noted[1..]
     == ["Joins found: 2 of 10", extra_ink, "EXTRA PONY: TRAP (any word)", "Dead ends"]
   tab.click("Start over")
   tab.reload()
-  expect look(tab) == noted
+  expect read_notebook(tab) == noted
 }
 
 test "a swap notes each pair that it makes" {
@@ -63,7 +55,8 @@ test "a pair whose word suits no cellar is a dead end" {
   tab = open_tab("/")
   go_to_street(tab, 12)
   choose(tab, "LAVA")
-  expect look(tab) == ["Rivers found: 0 of 1", "Joins found: 0 of 9", "Dead ends", "SALAMI LAVA"]
+  expect read_notebook(tab)
+    == ["Rivers found: 0 of 1", "Joins found: 0 of 9", "Dead ends", "SALAMI LAVA"]
 }
 
 test "each river is kept, and choosing one puts its houses back" {
@@ -77,7 +70,7 @@ test "each river is kept, and choosing one puts its houses back" {
     expect tab.texts(css(".ending .found")) == ["Rivers found: {won + 1} of 3"]
   }
 
-  noted = look(tab)
+  noted = read_notebook(tab)
   expect noted[..5] == [
     "Rivers found: 3 of 3",
     "MODEL TACO VETO TALENT 14 letters deep",
@@ -93,7 +86,7 @@ test "each river is kept, and choosing one puts its houses back" {
   expect houses(tab) == "MODEL TACO VETO YARN" and tab.count(css(".leaf, .whisper")) == 0
   expect tab.texts(css(".depth")) == ["Your river is 12 letters deep. This tray hides one of 14."]
   tab.reload()
-  expect houses(tab) == "MODEL TACO VETO YARN" and look(tab) == noted
+  expect houses(tab) == "MODEL TACO VETO YARN" and read_notebook(tab) == noted
   tab.click("Rivers")
   expect tab.is_visible("Street 2, The Fleet, at its deepest")
 }
@@ -127,11 +120,6 @@ fn open_save(visits: [Text], notebooks: Str? = none) -> BrowserTab {
   tab
 }
 
-fn tally(tab: BrowserTab) -> List<Text> {
-  tab.click("Rivers")
-  tab.texts(css(".tally span"))
-}
-
 test "an older save's notebooks start from its houses, and its stars stay" {
   set_time_limit(120s)
   tab = open_save([
@@ -146,7 +134,7 @@ test "an older save's notebooks start from its houses, and its stars stay" {
     tab.reload()
   }
 
-  expect look(tab) == [
+  expect read_notebook(tab) == [
     "Rivers found: 1 of 2",
     "WOLF INK ITEM PONY 12 letters deep",
     "Joins found: 3 of 10",
@@ -157,10 +145,10 @@ test "an older save's notebooks start from its houses, and its stars stay" {
   ]
 
   go_to_street(tab, 2)
-  expect look(tab) == ["Rivers found: 0 of 3", "Joins found: 0 of 12", "Dead ends"]
+  expect read_notebook(tab) == ["Rivers found: 0 of 3", "Joins found: 0 of 12", "Dead ends"]
   go_to_street(tab, 3)
   tab.click("Start over")
-  expect look(tab, part: ".joins b") == ["PASTE AMBER"]
+  expect read_notebook(tab, part: ".joins b") == ["PASTE AMBER"]
   expect tally(tab) == ["2 of 100 flowing", "2 at full depth"]
 }
 
@@ -172,9 +160,9 @@ test "two tabs add to one notebook" {
   choose(tabs[0], "INK INK")
   choose(tabs[1], "WOLF WOLF")
   for tab in tabs {
-    expect look(tab, part: ".leaf li") == [extra_ink, extra_wolf]
+    expect read_notebook(tab, part: ".leaf li") == [extra_ink, extra_wolf]
     tab.reload()
-    expect look(tab, part: ".leaf li") == [extra_ink, extra_wolf]
+    expect read_notebook(tab, part: ".leaf li") == [extra_ink, extra_wolf]
   }
 }
 
@@ -187,11 +175,14 @@ test "a tab that slept through another's notes adds to them" {
     asleep.store(:local, key, awake.stored(:local, key), is_heard: false)
   }
 
-  if each(false, true) { expect look(asleep, part: ".leaf li") == [extra_ink] }
+  if each(false, true) {
+    expect read_notebook(asleep, part: ".leaf li") == [extra_ink]
+  }
+
   choose(asleep, "WOLF WOLF")
-  expect look(asleep, part: ".leaf li") == [extra_ink, extra_wolf]
+  expect read_notebook(asleep, part: ".leaf li") == [extra_ink, extra_wolf]
   asleep.reload()
-  expect look(asleep, part: ".leaf li") == [extra_ink, extra_wolf]
+  expect read_notebook(asleep, part: ".leaf li") == [extra_ink, extra_wolf]
 }
 
 const starred = `[1,{"lots":["extra",null,null,null],"best":"deepest"}]`
@@ -201,7 +192,8 @@ test "bad entries in a save cost nothing else" {
   saved_pairs = entries.map(words => `{"street":1,"pair":[` + words + `]}`).join(",")
   river = `{"street":1,"river":["extra","item","pony","ink"]}`
   tab = open_save([starred], notebooks: `{"pairs":[` + saved_pairs + `],"rivers":[` + river + `]}`)
-  expect look(tab) == ["Rivers found: 0 of 2", "Joins found: 1 of 10", extra_ink, "Dead ends"]
+  expect read_notebook(tab)
+    == ["Rivers found: 0 of 2", "Joins found: 1 of 10", extra_ink, "Dead ends"]
   expect houses(tab) == "EXTRA - - -" and tally(tab)[1] == "1 at full depth"
 }
 
@@ -212,7 +204,7 @@ test "a wholly bad notebook costs no houses or results, and starts again" {
   expect houses(tab) == "EXTRA INK - -"
   choose(tab, "INK WOLF WOLF")
   tab.reload()
-  expect look(tab, part: ".leaf li") == [extra_ink, extra_wolf]
+  expect read_notebook(tab, part: ".leaf li") == [extra_ink, extra_wolf]
   expect tally(tab)[1] == "1 at full depth"
 }
 
@@ -221,7 +213,7 @@ test "entries from before the game knew VERGED are judged by today's words" {
   pair = `{"street":23,"pair":["verge","dingo"]}`
   tab = open_save([starred], notebooks: `{"pairs":[` + pair + `],"rivers":[` + river + `]}`)
   go_to_street(tab, 23)
-  noted = look(tab)
+  noted = read_notebook(tab)
   expect noted[..2]
     == ["Rivers found: 1 of 18", "EDGE DENT EASEL VERGE NIECE DINGO RING 33 letters deep"]
   expect noted.any(line => line.starts_with("VERGE DINGO: ") and line.contains("VERGED ("))
@@ -231,11 +223,11 @@ test "notes that couldn't be saved are kept, and saved once there's room" {
   tab = open_tab("/")
   tab.set_storage_full(true)
   choose(tab, "INK INK WOLF WOLF")
-  expect look(tab, part: ".leaf li") == [extra_ink, extra_wolf]
+  expect read_notebook(tab, part: ".leaf li") == [extra_ink, extra_wolf]
   tab.set_storage_full(false)
   tab.click("Start over")
   tab.reload()
-  expect look(tab, part: ".leaf li") == [extra_ink, extra_wolf]
+  expect read_notebook(tab, part: ".leaf li") == [extra_ink, extra_wolf]
 }
 
 // The largest save that play can make, with every pair and river of every street.
@@ -291,7 +283,8 @@ test "after random play in two tabs, the notebook has just what was seen standin
 
   expect seen_pairs.size > 3 and not seen_rivers.is_empty()
   for tab in tabs {
-    expect look(tab, part: ".joins b, .dead-ends li").sorted() == seen_pairs.keys().sorted()
-    expect look(tab, part: ".river b").sorted() == seen_rivers.keys().sorted()
+    expect read_notebook(tab, part: ".joins b, .dead-ends li").sorted()
+      == seen_pairs.keys().sorted()
+    expect read_notebook(tab, part: ".river b").sorted() == seen_rivers.keys().sorted()
   }
 }

@@ -1,4 +1,4 @@
-import ./helpers { spelled }
+import ./helpers { lots_of, spelled }
 
 // The streets that players have built on. Each line has a number, a name, a tray, the cellars, and
 // houses that have won the star. Saves rely on all of these, so a line is never changed.
@@ -10,7 +10,7 @@ test "every street is as it was published, and keeps the houses and the star tha
   [_, name, tray, cellars, houses] = line.split_text(" | ").list() else panic("it has five parts")
 
   var progress = Progress {}
-  progress.record(number, houses.words().list().map(word => some(Text(word))), :deepest)
+  progress.record(number, lots_of(houses), :deepest)
   street = progress.street(number)
   expect levels.place(number).river == name
   expect street.puzzle.tray.join(" ") == tray
@@ -23,11 +23,7 @@ test "every street is as it was published, and keeps the houses and the star tha
 
 fn played(moves: [(levels.Number, Str, Standing)]) -> Progress {
   var progress = Progress()
-  for (number, houses, standing) in moves {
-    lots = houses.words().list().map(word => if word == "-" { none } else { some(Text(word)) })
-    progress.record(number, lots, standing)
-  }
-
+  for (number, houses, standing) in moves { progress.record(number, lots_of(houses), standing) }
   progress
 }
 

@@ -1,13 +1,13 @@
 import json
 import random
 import test_tabs { BoundingBox, BrowserTab, becomes_true, css, open_tab, wait }
-import ./helpers { choose, go_to_street, houses, message, open_phone, spelled }
+import ./helpers {
+  choose, go_to_street, houses, marked_lot, message, open_phone, read_notebook, spelled,
+}
 import ./levels
 import ./progress { Progress }
 
 with test_tabs
-
-fn marked(tab: BrowserTab) -> Text { tab.name_of(css(".lot[aria-current=true]")) }
 
 test "Undo takes back a drag and a house, and passes over marking a lot" {
   set_time_limit(120s)
@@ -21,7 +21,7 @@ test "Undo takes back a drag and a house, and passes over marking a lot" {
   tab.click("Undo")
   expect houses(tab) == "EXTRA - - PONY"
   tab.click("Undo")
-  expect houses(tab) == "EXTRA - - -" and marked(tab) == "Lot 4: empty"
+  expect houses(tab) == "EXTRA - - -" and marked_lot(tab) == "Lot 4: empty"
   expect message(tab) == "Choose a word for lot 4." and tab.is_disabled("Undo")
 }
 
@@ -32,7 +32,7 @@ test "Undo takes back starting over, and a reload keeps its houses" {
   choose(tab, "STAMP UMPIRE EFFORT")
   tab.click("Start over")
   tab.click("Undo")
-  expect houses(tab) == "SALAMI STAMP UMPIRE EFFORT - - -" and marked(tab) == "Lot 5: empty"
+  expect houses(tab) == "SALAMI STAMP UMPIRE EFFORT - - -" and marked_lot(tab) == "Lot 5: empty"
   expect tab.texts(css(".hidden-word")) == ["MIST", "PUMP", "REEF"]
   expect message(tab) == "REEF runs through UMPIRE EFFORT."
   tab.reload()
@@ -80,7 +80,7 @@ test "Undo under the win's panel takes back choosing a river" {
   tab.click("Notebook")
   tab.click(css(".river"))
   tab.click("Undo")
-  expect houses(tab) == "MODEL - - POEM" and marked(tab) == "Lot 2: empty"
+  expect houses(tab) == "MODEL - - POEM" and marked_lot(tab) == "Lot 2: empty"
   expect tab.is_visible(css(".tray"))
 }
 
@@ -275,9 +275,7 @@ test "undoing a win keeps its star and its river" {
   tab.click("Undo")
   tab.reload()
   expect houses(tab) == "EXTRA INK ITEM -"
-  tab.click("Notebook")
-  expect tab.texts(css(".river b")) == ["EXTRA INK ITEM PONY"]
-  tab.click("Close")
+  expect read_notebook(tab, part: ".river b") == ["EXTRA INK ITEM PONY"]
   tab.click("Rivers")
   expect tab.is_visible("Street 1, The Walbrook, at its deepest")
 }
@@ -343,13 +341,13 @@ fn expect_buttons_to_fit(tab: BrowserTab, labels: [Str]) {
 }
 
 // Undo leaves the notebook alone, so this leaves out the tray's marks and the count of rivers.
-data Sight { houses: Text, whispers: List<Text>, marked: Text, message: Text }
+data Sight { houses: Text, whispers: List<Text>, marked_lot: Text, message: Text }
 
 fn sight(tab: BrowserTab) -> Sight {
   Sight {
     houses: houses(tab),
     whispers: tab.texts(css(".whisper")),
-    marked: if tab.count(css(".plus")) == 1 { marked(tab) } else { "" },
+    marked_lot: if tab.count(css(".plus")) == 1 { marked_lot(tab) } else { "" },
     message: message(tab),
   }
 }

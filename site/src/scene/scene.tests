@@ -108,7 +108,7 @@ test "a swipe is left alone until a hint or a new width shows the whole marked l
   var width = phone_width
   tab = open_phone()
   go_to_street(tab, levels.Number(dice.between(12, levels.count)))
-  marked = css(".lot[aria-current=true]")
+  marked_lot = css(".lot[aria-current=true]")
   for _ in 0..8 {
     tab.press_in(css("#lot-{dice.below(tab.count(css(".lot")))}"), "enter")
     way = dice.below(3)
@@ -116,7 +116,7 @@ test "a swipe is left alone until a hint or a new width shows the whole marked l
     // Marking its lot again ends a hint, and Undo will bring it back.
     if way == 0 {
       tab.click("Dowse for a hint")
-      tab.press_in(marked, "enter")
+      tab.press_in(marked_lot, "enter")
     }
 
     swipe(tab, if tab.bounding_box(css(".stage")).x < -150.0 { 150.0 } else { -150.0 })
@@ -137,7 +137,7 @@ test "a swipe is left alone until a hint or a new width shows the whole marked l
     }
 
     expect tab.is_visible("Build it for me") == (way < 2)
-    expect comes_into_view(tab, marked, width: width)
+    expect comes_into_view(tab, marked_lot, width: width)
   }
 }
 
@@ -159,8 +159,7 @@ test "the plus sign marks the lot that's built on next" {
 
 test "a dry cellar shows a drop for a watery word, and a blank for each letter of a length" {
   tab = open_tab("/")
-  tab.click("Rivers")
-  tab.click("Street 5, The Poddle, still buried")
+  go_to_street(tab, 5, listed_as: "The Poddle, still buried")
   expect tab.texts(css(".demand")) == ["watery", "any word", "6 letters", "watery"]
   expect tab.count(css(".drop")) == 2
   expect tab.attribute(css(".blanks"), "d")?.count("h") == 6
