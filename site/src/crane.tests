@@ -1,6 +1,9 @@
 import random
 import test_tabs { BoundingBox, BrowserTab, css, open_tab, wait }
-import ./helpers { choose, go_to_street, houses, open_phone, open_tablet }
+import ./helpers {
+  Slide, choose, go_to_street, hold_finger, houses, open_phone, open_tablet, press_mouse,
+  spot_in_window, spot_on, touch,
+}
 
 with test_tabs
 
@@ -28,17 +31,11 @@ test "a house that's put back where it stood isn't taken down" {
   expect houses(tab) == "EXTRA - - -"
 }
 
-// The points that a pressed mouse passes through, in pixels from where it was pressed.
-type Slide = List<(Int, Int)>
-
+// A word rises under the mouse, and points are measured from its corner, so it has to settle.
 fn press_and_slide(tab: BrowserTab, control: Str, x: F64, y: F64, slide: Slide) {
-  // A word rises under the mouse, and points are measured from its corner, so it has to settle.
   tab.hover(control)
   wait(200ms)
-  tab.point_at(control, x, y)
-  tab.pointer_down()
-  for (dx, dy) in slide { tab.point_at(control, x + F64(dx), y + F64(dy)) }
-  tab.pointer_up()
+  press_mouse(tab, spot_on(control, x, y), slide: slide)
 }
 
 test "a click that slides on a word builds it" {
@@ -130,8 +127,7 @@ test "Escape gives up a press that has slid only a little" {
 test "a finger rests on a word to lift it, and an interrupted touch builds nothing" {
   is_interrupted = each(false, true)
   tab = open_tablet()
-  tab.finger_down("INK", 10.0, 10.0)
-  wait(600ms)
+  hold_finger(tab, spot_on("INK", 10.0, 10.0), rest: 600ms)
   tab.finger_move("Lot 3: empty", 40.0, 100.0)
   if is_interrupted { tab.cancel_touch() } else { tab.finger_up() }
   expect houses(tab) == if is_interrupted { "EXTRA - - -" } else { "EXTRA - INK -" }
@@ -140,8 +136,7 @@ test "a finger rests on a word to lift it, and an interrupted touch builds nothi
 
 test "a finger lifts a word without moving, and a slow tap that slides builds it once" {
   tab = open_tablet()
-  tab.finger_down("INK", 10.0, 10.0)
-  wait(600ms)
+  hold_finger(tab, spot_on("INK", 10.0, 10.0), rest: 600ms)
   expect tab.texts(css(".load")) == ["INK"]
   tab.finger_move("INK", 15.0, 10.0)
   tab.finger_up()
@@ -153,30 +148,15 @@ test "Undo takes a slow tap as one move" {
   tab = open_tablet()
   choose(tab, "INK ITEM")
   before = tab.screen()
-  tap_slowly(tab, "Lot 2: INK")
+  touch(tab, spot_on("Lot 2: INK", 10.0, 20.0), rest: 600ms)
   expect houses(tab) == "EXTRA - ITEM -"
   tab.click("Undo")
   expect tab.screen() == before
 
-  tap_slowly(tab, "INK")
+  touch(tab, spot_on("INK", 10.0, 20.0), rest: 600ms)
   expect houses(tab) == "EXTRA - ITEM -"
   tab.click("Undo")
   expect houses(tab) == "EXTRA INK ITEM -"
-}
-
-fn tap_slowly(tab: BrowserTab, control: Str) {
-  tab.finger_down(control, 10.0, 20.0)
-  wait(600ms)
-  tab.finger_up()
-}
-
-// Rests a finger on a point of the window, slides it, and lets go a while later.
-fn touch(tab: BrowserTab, x: F64, y: F64, rest: Duration, slide: Slide, linger: Duration = 0ms) {
-  tab.finger_down(css("main"), x, y)
-  wait(rest)
-  for (dx, dy) in slide { tab.finger_move(css("main"), x + F64(dx), y + F64(dy)) }
-  wait(linger)
-  tab.finger_up()
 }
 
 test "a slow tap that slips at the screen's edge takes down its own house, and no other" {
@@ -185,7 +165,9 @@ test "a slow tap that slips at the screen's edge takes down its own house, and n
   go_to_street(tab, 12)
   choose(tab, "STAMP UMPIRE EFFORT LAVA PORCH YETI")
   y = tab.bounding_box("Lot 3: UMPIRE").y + 100.0
-  touch(tab, 10.0, y, 280ms, [(-1, 0)], linger: each(100ms, 200ms, 400ms))
+  hold_finger(tab, spot_in_window(tab, 10.0, y), rest: 280ms, slide: [(-1, 0)])
+  wait(each(100ms, 200ms, 400ms))
+  tab.finger_up()
   expect houses(tab) == "SALAMI STAMP - EFFORT LAVA PORCH YETI"
   tab.click("Undo")
   expect houses(tab) == "SALAMI STAMP UMPIRE EFFORT LAVA PORCH YETI"
@@ -195,8 +177,7 @@ test "a finger that slips over a wall swaps two houses, and takes none down" {
   set_time_limit(120s)
   tab = open_phone()
   choose(tab, "ITEM PONY")
-  pony = tab.bounding_box("Lot 3: PONY")
-  touch(tab, pony.x + 4.0, pony.y + 100.0, 330ms, [(each(-8, -14), 0)])
+  touch(tab, spot_on("Lot 3: PONY", 4.0, 100.0), rest: 330ms, slide: [(each(-8, -14), 0)])
   expect houses(tab) == "EXTRA PONY ITEM -"
   tab.click("Undo")
   expect houses(tab) == "EXTRA ITEM PONY -"
@@ -208,8 +189,7 @@ test "a finger that slides in the tray taps or drags, and Undo brings the hint b
   tab = open_phone()
   choose(tab, "ITEM PONY INK")
   tab.click("Dowse for a hint")
-  ink = tab.bounding_box(css(".tile", showing: "INK"))
-  touch(tab, ink.x + 10.0, ink.y + 20.0, 330ms, [(pixels, 0)])
+  touch(tab, spot_on(css(".tile", showing: "INK"), 10.0, 20.0), rest: 330ms, slide: [(pixels, 0)])
   expect houses(tab) == left
   tab.click("Undo")
   expect houses(tab) == "EXTRA - PONY INK" and tab.is_visible("Build it for me")
@@ -219,8 +199,7 @@ test "a slow tap on a built word in the tray takes it down" {
   set_time_limit(120s)
   tab = open_phone()
   choose(tab, "INK")
-  ink = tab.bounding_box("INK")
-  touch(tab, ink.x + 10.0, ink.y + 20.0, each(280ms, 900ms), [])
+  touch(tab, spot_on("INK", 10.0, 20.0), rest: each(280ms, 900ms))
   expect houses(tab) == "EXTRA - - -"
   tab.click("Undo")
   expect houses(tab) == "EXTRA INK - -"
@@ -268,16 +247,15 @@ test "a finger that rests does just what a quick tap does, or else drags, and ne
     picture = tab.bounding_box(css(".stage"))
     if slide.all(((dx, dy)) => dx * dx + dy * dy <= 144) and is_within(box, end_x, end_y) {
       taps += 1
-      touch(tab, x, y, 20ms, [])
+      touch(tab, spot_in_window(tab, x, y), rest: 20ms)
       expected = houses(tab)
       undo_to(tab, before, has_hint)
     } else {
       drags += 1
     }
 
-    tab.finger_down(css("main"), x, y)
-    wait(Duration.from_ms(dice.between(280, 600)))
-    for (dx, dy) in slide { tab.finger_move(css("main"), x + F64(dx), y + F64(dy)) }
+    rest = Duration.from_ms(dice.between(280, 600))
+    hold_finger(tab, spot_in_window(tab, x, y), rest: rest, slide: slide)
     wait(100ms)
     expect tab.bounding_box(css(".stage")) == picture
     tab.finger_up()
@@ -308,8 +286,7 @@ test "a slow tap presses any button, even if the browser sends no click" {
     ("Start over", "EXTRA - - -"),
     ("Undo", "EXTRA - ITEM -"),
   ] {
-    tab.finger_down(control, 10.0, 20.0)
-    wait(600ms)
+    hold_finger(tab, spot_on(control, 10.0, 20.0), rest: 600ms)
     tab.finger_down(css("h1"), 10.0, 10.0, finger: 2)
     tab.finger_up(finger: 2)
     tab.finger_up()
@@ -320,7 +297,7 @@ test "a slow tap presses any button, even if the browser sends no click" {
 test "a finger that rests on an empty lot can still swipe the picture" {
   tab = open_phone()
   lot = tab.bounding_box("Lot 2: empty")
-  touch(tab, lot.x + 60.0, lot.y + 100.0, 600ms, [(-90, 0)])
+  touch(tab, spot_in_window(tab, lot.x + 60.0, lot.y + 100.0), rest: 600ms, slide: [(-90, 0)])
   expect tab.bounding_box("Lot 2: empty").x < lot.x - 50.0
 }
 
@@ -337,12 +314,8 @@ test "a hint's word goes to the hint's lot, whichever way it's chosen" {
     :double_click => tab.double_click("INK")
     :enter => tab.press_in("INK", "enter")
     :tap => tab.tap("INK")
-    :slow_tap | :slow_sliding_tap => {
-      tab.finger_down("INK", 10.0, 10.0)
-      wait(600ms)
-      if gesture == :slow_sliding_tap { tab.finger_move("INK", 15.0, 10.0) }
-      tab.finger_up()
-    }
+    :slow_tap => touch(tab, spot_on("INK", 10.0, 10.0), rest: 600ms)
+    :slow_sliding_tap => touch(tab, spot_on("INK", 10.0, 10.0), rest: 600ms, slide: [(5, 0)])
   }
 
   expect houses(tab) == "EXTRA INK PONY -"

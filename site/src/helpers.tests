@@ -1,4 +1,4 @@
-import test_tabs { BrowserTab, css, open_blank_tab }
+import test_tabs { BrowserTab, css, open_blank_tab, wait }
 import ./levels
 import ./lexicon { word_list }
 import ./pairs { Pair }
@@ -81,6 +81,46 @@ pub fn read_notebook(tab: BrowserTab, part: Str = ".leaf h3, .leaf li") -> List<
 }
 
 pub fn message(tab: BrowserTab) -> Text { tab.texts(css(".message")).join("") }
+
+// A point, in pixels from the top left corner of a target.
+pub data Spot { target: Text, x: F64, y: F64 }
+
+pub fn spot_on(target: Str, x: F64, y: F64) -> Spot { Spot { target, x, y } }
+
+// A point of the window, whatever is there.
+pub fn spot_in_window(tab: BrowserTab, x: F64, y: F64) -> Spot {
+  page = tab.bounding_box(css("html"))
+  spot_on(css("html"), x - page.x, y - page.y)
+}
+
+// The points that a press passes through, in pixels from where it began.
+pub type Slide = List<(Int, Int)>
+
+// Presses the mouse on a spot, slides it, and lets go.
+pub fn press_mouse(tab: BrowserTab, spot: Spot, slide: Slide = []) {
+  tab.point_at(spot.target, spot.x, spot.y)
+  tab.pointer_down()
+  for (dx, dy) in slide {
+    tab.point_at(spot.target, spot.x + F64(dx), spot.y + F64(dy))
+  }
+
+  tab.pointer_up()
+}
+
+// Rests a finger on a spot, slides it, and leaves it down.
+pub fn hold_finger(tab: BrowserTab, spot: Spot, rest: Duration = 0ms, slide: Slide = []) {
+  tab.finger_down(spot.target, spot.x, spot.y)
+  wait(rest)
+  for (dx, dy) in slide {
+    tab.finger_move(spot.target, spot.x + F64(dx), spot.y + F64(dy))
+  }
+}
+
+// The same, and then lets go.
+pub fn touch(tab: BrowserTab, spot: Spot, rest: Duration = 0ms, slide: Slide = []) {
+  hold_finger(tab, spot, rest: rest, slide: slide)
+  tab.finger_up()
+}
 
 pub fn runs_across(left: Str, right: Str) -> List<Text> {
   var runs = List<Text>()

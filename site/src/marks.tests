@@ -1,5 +1,5 @@
 import test_tabs { BrowserTab, css, open_tab }
-import ./helpers { choose, houses, pair_list, street_of }
+import ./helpers { choose, houses, pair_list, press_mouse, spot_on, street_of }
 
 test "a mark goes by the noted pairs on both sides of the lot" {
   (standing, word, lot, noted, shown) = each(
@@ -64,9 +64,6 @@ test "a click that slides from a word onto its mark builds it" with test_tabs {
   tab.set_reduced_motion(true)
   choose(tab, "INK INK")
   middle = tab.bounding_box("INK, floods").width / 2.0
-  tab.point_at("INK, floods", middle, 13.0)
-  tab.pointer_down()
-  tab.point_at("INK, floods", middle, 2.0)
-  tab.pointer_up()
+  press_mouse(tab, spot_on("INK, floods", middle, 13.0), slide: [(0, -11)])
   expect houses(tab) == "EXTRA INK - -"
 }

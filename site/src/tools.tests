@@ -2,7 +2,8 @@ import json
 import random
 import test_tabs { BoundingBox, BrowserTab, becomes_true, css, open_tab, wait }
 import ./helpers {
-  choose, go_to_street, houses, marked_lot, message, open_phone, read_notebook, spelled,
+  Spot, choose, go_to_street, houses, marked_lot, message, open_phone, press_mouse, read_notebook,
+  spelled, spot_in_window, touch,
 }
 import ./levels
 import ./progress { Progress }
@@ -128,17 +129,8 @@ fn press_twice(tab: BrowserTab, twice: Twice) {
   }
 }
 
-// Presses a point of the window, whatever is there.
-fn press_at(tab: BrowserTab, x: F64, y: F64, is_mouse: Bool) {
-  page = tab.bounding_box(css("html"))
-  if is_mouse {
-    tab.point_at(css("html"), x - page.x, y - page.y)
-    tab.pointer_down()
-    tab.pointer_up()
-  } else {
-    tab.finger_down(css("html"), x - page.x, y - page.y)
-    tab.finger_up()
-  }
+fn middle_of(tab: BrowserTab, box: BoundingBox) -> Spot {
+  spot_in_window(tab, box.x + box.width / 2.0, box.y + box.height / 2.0)
 }
 
 test "a second press in Undo's spot undoes, however late it comes" {
@@ -156,7 +148,8 @@ test "a second press in Undo's spot undoes, however late it comes" {
       tab.focus("Undo")
       undo = tab.bounding_box("Undo")
       for _ in 0..2 {
-        press_at(tab, undo.x + undo.width / 2.0, undo.y + undo.height / 2.0, is_mouse)
+        spot = middle_of(tab, undo)
+        if is_mouse { press_mouse(tab, spot) } else { touch(tab, spot) }
         wait(pause)
       }
 
@@ -166,10 +159,10 @@ test "a second press in Undo's spot undoes, however late it comes" {
 }
 
 // Pointing fails if anything covers the point, and a disabled button can't be pointed at.
-fn expect_undo_to_show(tab: BrowserTab, spot: BoundingBox) {
-  expect tab.bounding_box("Undo") == spot
+fn expect_undo_to_show(tab: BrowserTab, place: BoundingBox) {
+  expect tab.bounding_box("Undo") == place
   if tab.is_disabled("Undo") { return }
-  for (x, y) in [(3.0, 3.0), (spot.width - 3.0, 3.0), (spot.width / 2.0, spot.height - 1.0)] {
+  for (x, y) in [(3.0, 3.0), (place.width - 3.0, 3.0), (place.width / 2.0, place.height - 1.0)] {
     tab.point_at("Undo", x, y)
   }
 }
@@ -189,14 +182,14 @@ test "on any screen, nothing that Undo brings back or takes away moves it or cov
   tab.press_in(css("#undo + button"), "enter")  // Dig deeper or Build it again.
   tab.scroll_by(css("h1"), 0.0, F64(dice.below(600)))
   tab.focus("Undo")
-  spot = tab.bounding_box("Undo")
-  expect is_on_screen(spot, width, height)
+  place = tab.bounding_box("Undo")
+  expect is_on_screen(place, width, height)
   for undone in 0..=moves {
     // This brings up the notice of a failed save.
     if undone == 2 { tab.set_storage_full(true) }
-    press_at(tab, spot.x + spot.width / 2.0, spot.y + spot.height / 2.0, false)
+    touch(tab, middle_of(tab, place))
     wait(1s)
-    expect_undo_to_show(tab, spot)
+    expect_undo_to_show(tab, place)
   }
 
   expect tab.is_disabled("Undo") and tab.is_visible("Dismiss")

@@ -1,6 +1,6 @@
 import random
 import test_tabs { BrowserTab, becomes_true, css, open_tab, wait }
-import ../helpers { choose, go_to_street, message, open_phone }
+import ../helpers { choose, go_to_street, message, open_phone, spot_on, touch }
 import ../levels
 
 with test_tabs
@@ -76,18 +76,14 @@ test "on a phone, the street scrolls to the open lot, and at last to the harbor"
   expect not tab.overflows_horizontally(css("html"))
 }
 
-fn swipe(tab: BrowserTab, pixels: F64) {
-  tab.finger_down(css("#scene"), 160.0, 250.0)
-  tab.finger_move(css("#scene"), 160.0 + pixels, 250.0)
-  tab.finger_up()
-}
+const on_picture = spot_on(css("#scene"), 160.0, 250.0)
 
 test "a hint brings its lot back after a swipe" {
   set_time_limit(120s)
   tab = open_phone()
   go_to_street(tab, 12)
   choose(tab, "STAMP UMPIRE EFFORT")
-  for _ in 0..2 { swipe(tab, 225.0) }
+  for _ in 0..2 { touch(tab, on_picture, slide: [(225, 0)]) }
   expect tab.bounding_box(css(".stage")).x == 0.0
   tab.click("Dowse for a hint")
   expect message(tab).ends_with("TROUT.") and comes_into_view(tab, "Lot 5: empty")
@@ -119,7 +115,8 @@ test "a swipe is left alone until a hint or a new width shows the whole marked l
       tab.press_in(marked_lot, "enter")
     }
 
-    swipe(tab, if tab.bounding_box(css(".stage")).x < -150.0 { 150.0 } else { -150.0 })
+    pixels = if tab.bounding_box(css(".stage")).x < -150.0 { 150 } else { -150 }
+    touch(tab, on_picture, slide: [(pixels, 0)])
     swiped = tab.bounding_box(css(".stage")).x
     tab.resize(width, dice.between(700, 900))
     tab.click("Notebook")
