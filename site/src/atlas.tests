@@ -1,5 +1,5 @@
 import test_tabs { css, open_tab }
-import ./helpers { choose, go_to_street, houses, tally }
+import ./helpers { choose, go_to_street, houses, save_of, saved_street, tally }
 
 with test_tabs
 
@@ -35,9 +35,9 @@ test "a river keeps its best standing when its street is taken down" {
 }
 
 test "a saved street that the game doesn't have isn't counted" {
-  visits = [0, 1, 100, 101].map(number => "[{number}," + `{"lots":[],"best":"deepest"}]`)
+  visits = [0, 1, 100, 101].map(number => saved_street(number, "", :deepest))
   tab = open_tab("/")
-  tab.store(:local, "progress", `{"visits":[` + visits.join(",") + `]}`)
+  tab.store(:local, "progress", save_of(visits))
   expect tally(tab) == ["2 of 100 flowing", "2 at full depth"]
 }
 
@@ -51,7 +51,7 @@ test "one tab doesn't undo another's win" {
 }
 
 test "a tab that hasn't yet heard of another's win doesn't undo it" {
-  save = `{"visits":[[1,{"lots":["extra","ink","item","pony"],"best":"deepest"}]]}`
+  save = save_of([saved_street(1, "extra ink item pony", :deepest)])
   tab = open_tab("/")
   tab.store(:local, "progress", save, is_heard: false)
   choose(tab, "WOLF")

@@ -1,7 +1,9 @@
 import json
 import random
-import test_tabs { css, open_blank_tab, open_tab }
-import ./helpers { choose, go_to_street, houses, message, read_notebook, tally }
+import test_tabs { css, open_tab }
+import ./helpers {
+  choose, go_to_street, houses, message, open_save, read_notebook, save_of, saved_street, tally,
+}
 
 with test_tabs
 
@@ -13,6 +15,20 @@ test "a reload comes back to the same street, as it was left" {
   choose(tab, "VETO")
   tab.reload()
   expect houses(tab) == "MODEL - VETO -"
+}
+
+// This is literal text, since it's what players have stored.
+test "a save and its notebooks are written in the form that they've always had" {
+  tab = open_tab("/")
+  choose(tab, "INK ITEM PONY")
+  tab.click("Next street")
+  expect tab.stored(:local, "progress")
+    == `{"current":2,"visits":[[1,{"lots":["extra","ink","item","pony"],"best":"deepest"}],`
+      + `[2,{"lots":["model",null,null,null],"best":"buried"}]]}`
+  expect tab.stored(:local, "notebooks")
+    == `{"pairs":[{"street":1,"pair":["extra","ink"]},{"street":1,"pair":["ink","item"]},`
+      + `{"street":1,"pair":["item","pony"]}],`
+      + `"rivers":[{"street":1,"river":["extra","ink","item","pony"]}]}`
 }
 
 test "every kind of move is saved" {
@@ -94,7 +110,7 @@ test "moves that are shared out between two tabs build what they would in one" {
 test "a tab that missed another's moves catches up, whatever is chosen in it" {
   set_time_limit(120s)
   tab = open_tab("/")
-  save = `{"visits":[[1,{"lots":["extra","ink","item",null],"best":"buried"}]]}`
+  save = save_of([saved_street(1, "extra ink item -", :buried)])
   tab.store(:local, "progress", save, is_heard: false)
   tab.click(each("WOLF", "Lot 2: empty", "Dowse for a hint", "Start over"))
   expect houses(tab) == "EXTRA INK ITEM -" and tab.is_visible("Dowse for a hint")
@@ -103,7 +119,7 @@ test "a tab that missed another's moves catches up, whatever is chosen in it" {
 
 test "a tab that missed moves on another street goes on with its own, and can visit that one" {
   tab = open_tab("/")
-  save = `{"visits":[[2,{"lots":["model","taco",null,null],"best":"buried"}]]}`
+  save = save_of([saved_street(2, "model taco - -", :buried)])
   tab.store(:local, "progress", save, is_heard: false)
   choose(tab, "INK")
   expect houses(tab) == "EXTRA INK - -"
@@ -129,10 +145,7 @@ test "on a jumbled street, choosing a hint's word does just what the button does
 
   var results = List<(Text, Text, Text?)>()
   for control in [given.house.upper_ascii(), "Build it for me"] {
-    tab = open_blank_tab(browser: control)
-    tab.set_reduced_motion(true)
-    tab.store(:local, "progress", json.encode(save))
-    tab.visit("/")
+    tab = open_save(json.encode(save), browser: control)
     tab.click("Dowse for a hint")
     tab.click(control)
     results.push((houses(tab), tab.screen(), tab.stored(:local, "progress")))
@@ -264,7 +277,7 @@ test "a move that only brings a sleeping tab up to date still saves its star and
   tab.set_storage_full(true)
   choose(tab, "INK ITEM PONY")
   tab.set_storage_full(false)
-  save = first_street_saved(`["extra","pony",null,null]`, :buried)
+  save = save_of([saved_street(1, "extra pony - -", :buried)], current: 1)
   notebooks = `{"pairs":[{"street":1,"pair":["extra","pony"]}],"rivers":[]}`
   tab.store(:local, "notebooks", notebooks, is_heard: false)
   tab.store(:local, "progress", save, is_heard: false)
@@ -276,8 +289,8 @@ test "a move that only brings a sleeping tab up to date still saves its star and
 }
 
 test "a street that won its star before the game knew VERGED keeps its houses and the star" {
-  lots = `["edge","dent","easel","verge","niece","dingo","ring"]`
-  save = `{"current":23,"visits":[[23,{"lots":` + lots + `,"best":"deepest"}]]}`
+  save = `{"current":23,"visits":[[23,`
+    + `{"lots":["edge","dent","easel","verge","niece","dingo","ring"],"best":"deepest"}]]}`
   tab = open_tab("/")
   tab.store(:local, "progress", save)
   tab.reload()
@@ -296,14 +309,8 @@ test "a street that won its star before the game knew VERGED keeps its houses an
 
 test "houses that a newly learned word completes keep the star that they're shown to win" {
   set_time_limit(120s)
-  lots = `["gate","domino","usher","editor","rental","king"]`
-  tab = open_blank_tab()
-  tab.store(
-    :local,
-    "progress",
-    `{"current":13,"visits":[[13,{"lots":` + lots + `,"best":"buried"}]]}`,
-  )
-  tab.visit("/")
+  record = saved_street(13, "gate domino usher editor rental king", :buried)
+  tab = open_save(save_of([record], current: 13))
   expect tab.texts(css(".depth")) == ["Your river is 33 letters deep. None in this tray is deeper."]
   tab.click(each("Next street", "Build it again"))
   tab.reload()
@@ -313,24 +320,16 @@ test "houses that a newly learned word completes keep the star that they're show
 
 test "a street that comes from a save has the better of its saved result and the one it shows" {
   set_time_limit(120s)
-  streets: List<Text> = [
-    `["extra","ink",null,null]`,
-    `["wolf","ink","item","pony"]`,
-    `["extra","ink","item","pony"]`,
-  ]
-
+  streets: List<Text> = ["extra ink - -", "wolf ink item pony", "extra ink item pony"]
   is_from_another_tab = each(false, true)
   tab = open_tab("/")
-  for shown, lots in streets {
+  for shown, words in streets {
     for recorded, best in Standing.all {
-      tab.store(:local, "progress", first_street_saved(lots, best), is_heard: is_from_another_tab)
+      save = save_of([saved_street(1, words, best)], current: 1)
+      tab.store(:local, "progress", save, is_heard: is_from_another_tab)
       if not is_from_another_tab { tab.reload() }
       better = Standing.all[max(shown, recorded)]
-      expect tab.stored(:local, "progress") == first_street_saved(lots, better)
+      expect tab.stored(:local, "progress") == save_of([saved_street(1, words, better)], current: 1)
     }
   }
-}
-
-fn first_street_saved(lots: Str, best: Standing) -> Text {
-  `{"current":1,"visits":[[1,{"lots":` + lots + `,"best":"` + best.name + `"}]]}`
 }

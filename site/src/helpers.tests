@@ -2,6 +2,7 @@ import test_tabs { BrowserTab, css, open_blank_tab, wait }
 import ./levels
 import ./lexicon { word_list }
 import ./pairs { Pair }
+import ./progress { Standing }
 import ./puzzle { Puzzle }
 import ./street { Street }
 
@@ -38,6 +39,27 @@ pub fn open_phone(width: Int = 390, height: Int = 844, is_animated: Bool = false
 }
 
 pub fn open_tablet() -> BrowserTab { open_phone(width: 1280, height: 800, is_animated: true) }
+
+// Spells a street's record in a save. It does so by hand, so as not to follow a change in the game.
+pub fn saved_street(number: Int, words: Str, best: Standing) -> Text {
+  lots = lots_of(words).map(house => house.map(word => `"` + word + `"`) else "null")
+  "[{number}," + `{"lots":[` + lots.join(",") + `],"best":"` + best.name + `"}]`
+}
+
+// The game always writes a current street. So a save that has none shows if it was written again.
+pub fn save_of(streets: [Text], current: Int? = none) -> Text {
+  opening = current.map(number => `"current":` + "{number},") else ""
+  `{` + opening + `"visits":[` + streets.join(",") + `]}`
+}
+
+pub fn open_save(save: Str, notebooks: Str? = none, browser: Str = "tab") -> BrowserTab {
+  tab = open_blank_tab(browser: browser)
+  tab.set_reduced_motion(true)
+  tab.store(:local, "progress", save)
+  tab.store(:local, "notebooks", notebooks)
+  tab.visit("/")
+  tab
+}
 
 pub fn choose(tab: BrowserTab, words: Str) {
   for word in words.words() { tab.click(css(".tile .word", text: word)) }

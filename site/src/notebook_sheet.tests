@@ -1,7 +1,9 @@
 import json
 import random
-import test_tabs { BrowserTab, css, open_blank_tab, open_tab }
-import ./helpers { choose, go_to_street, houses, read_notebook, tally }
+import test_tabs { css, open_tab }
+import ./helpers {
+  choose, go_to_street, houses, open_save, read_notebook, save_of, saved_street, tally,
+}
 import ./levels
 import ./notes { Notes, PairEntry, RiverEntry }
 
@@ -111,22 +113,13 @@ test "a river that the hints built counts, and replaces any houses when it's cho
   expect tab.is_visible("Street 1, The Walbrook, at its deepest")
 }
 
-fn open_save(visits: [Text], notebooks: Str? = none) -> BrowserTab {
-  tab = open_blank_tab()
-  tab.set_reduced_motion(true)
-  tab.store(:local, "progress", `{"current":1,"visits":[` + visits.join(",") + `]}`)
-  tab.store(:local, "notebooks", notebooks)
-  tab.visit("/")
-  tab
-}
-
 test "an older save's notebooks start from its houses, and its stars stay" {
   set_time_limit(120s)
-  tab = open_save([
-    `[1,{"lots":["wolf","ink","item","pony"],"best":"deepest"}]`,
-    `[2,{"lots":["model",null,null,null],"best":"deepest"}]`,
-    `[3,{"lots":[null,null,"paste","amber"],"best":"buried"}]`,
-  ])
+  tab = open_save(
+    `{"current":1,"visits":[[1,{"lots":["wolf","ink","item","pony"],"best":"deepest"}],`
+      + `[2,{"lots":["model",null,null,null],"best":"deepest"}],`
+      + `[3,{"lots":[null,null,"paste","amber"],"best":"buried"}]]}`
+  )
 
   // The first move clears the street, before the notebook has ever been opened.
   if each(false, true) {
@@ -185,13 +178,13 @@ test "a tab that slept through another's notes adds to them" {
   expect read_notebook(asleep, part: ".leaf li") == [extra_ink, extra_wolf]
 }
 
-const starred = `[1,{"lots":["extra",null,null,null],"best":"deepest"}]`
+const starred = save_of([saved_street(1, "extra - - -", :deepest)], current: 1)
 
 test "bad entries in a save cost nothing else" {
   entries = [`"extra","ink"`, `"ink","ink"`, `"extra","taco"`, each(`"ink","ink"`, `"wo`)]
   saved_pairs = entries.map(words => `{"street":1,"pair":[` + words + `]}`).join(",")
   river = `{"street":1,"river":["extra","item","pony","ink"]}`
-  tab = open_save([starred], notebooks: `{"pairs":[` + saved_pairs + `],"rivers":[` + river + `]}`)
+  tab = open_save(starred, notebooks: `{"pairs":[` + saved_pairs + `],"rivers":[` + river + `]}`)
   expect read_notebook(tab)
     == ["Rivers found: 0 of 2", "Joins found: 1 of 10", extra_ink, "Dead ends"]
   expect houses(tab) == "EXTRA - - -" and tally(tab)[1] == "1 at full depth"
@@ -199,8 +192,8 @@ test "bad entries in a save cost nothing else" {
 
 test "a wholly bad notebook costs no houses or results, and starts again" {
   set_time_limit(120s)
-  visit = starred.replace(`"extra",null`, `"extra","ink"`)
-  tab = open_save([visit], notebooks: each("nonsense", `{"pairs":7,"rivers":[`))
+  save = save_of([saved_street(1, "extra ink - -", :deepest)], current: 1)
+  tab = open_save(save, notebooks: each("nonsense", `{"pairs":7,"rivers":[`))
   expect houses(tab) == "EXTRA INK - -"
   choose(tab, "INK WOLF WOLF")
   tab.reload()
@@ -211,7 +204,7 @@ test "a wholly bad notebook costs no houses or results, and starts again" {
 test "entries from before the game knew VERGED are judged by today's words" {
   river = `{"street":23,"river":["edge","dent","easel","verge","niece","dingo","ring"]}`
   pair = `{"street":23,"pair":["verge","dingo"]}`
-  tab = open_save([starred], notebooks: `{"pairs":[` + pair + `],"rivers":[` + river + `]}`)
+  tab = open_save(starred, notebooks: `{"pairs":[` + pair + `],"rivers":[` + river + `]}`)
   go_to_street(tab, 23)
   noted = read_notebook(tab)
   expect noted[..2]
@@ -244,7 +237,7 @@ fn full_notes() -> Notes {
 
 test "on a phone, all 132 pairs of street 12 can be read without scrolling sideways" {
   set_time_limit(120s)
-  tab = open_save([starred], notebooks: json.encode(full_notes()))
+  tab = open_save(starred, notebooks: json.encode(full_notes()))
   tab.resize(390, 760)
   go_to_street(tab, 12)
   tab.click("Notebook")

@@ -3,7 +3,7 @@ import random
 import test_tabs { BoundingBox, BrowserTab, becomes_true, css, open_tab, wait }
 import ./helpers {
   Spot, choose, go_to_street, houses, marked_lot, message, open_phone, press_mouse, read_notebook,
-  spelled, spot_in_window, touch,
+  save_of, saved_street, spelled, spot_in_window, touch,
 }
 import ./levels
 import ./progress { Progress }
@@ -287,7 +287,7 @@ test "Undo never erases what another tab has built" {
   is_awake = each(false, true)
   tab = open_tab("/")
   choose(tab, "INK")
-  save = `{"visits":[[1,{"lots":["extra","ink","item",null],"best":"buried"}]]}`
+  save = save_of([saved_street(1, "extra ink item -", :buried)])
   tab.store(:local, "progress", save, is_heard: is_awake)
   if not is_awake { tab.click("Undo") }
   expect houses(tab) == "EXTRA INK ITEM -" and tab.is_disabled("Undo")
