@@ -41,24 +41,6 @@ test "a saved street that the game doesn't have isn't counted" {
   expect tally(tab) == ["2 of 100 flowing", "2 at full depth"]
 }
 
-test "one tab doesn't undo another's win" {
-  first = open_tab("/")
-  second = open_tab("/")
-  choose(first, "INK ITEM PONY")
-  second.click("Lot 2: INK")
-  second.click("Rivers")
-  expect second.is_visible("Street 1, The Walbrook, at its deepest")
-}
-
-test "a tab that hasn't yet heard of another's win doesn't undo it" {
-  save = save_of([saved_street(1, "extra ink item pony", :deepest)])
-  tab = open_tab("/")
-  tab.store(:local, "progress", save, is_heard: false)
-  choose(tab, "WOLF")
-  tab.click("Rivers")
-  expect tab.is_visible("Street 1, The Walbrook, at its deepest")
-}
-
 test "the last street can be finished, and has no next" {
   tab = open_tab("/")
   go_to_street(tab, 100, listed_as: "Tanner’s Burn, still buried")

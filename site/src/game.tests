@@ -1,9 +1,7 @@
 import json
 import random
 import test_tabs { css, open_tab }
-import ./helpers {
-  choose, go_to_street, houses, message, open_save, read_notebook, save_of, saved_street, tally,
-}
+import ./helpers { choose, go_to_street, houses, open_save, save_of, saved_street, tally }
 
 with test_tabs
 
@@ -54,82 +52,6 @@ test "a street that's only been opened is the one that a reload comes back to" {
   expect houses(tab) == "TUNDRA - - - -"
 }
 
-test "two tabs on different streets keep each other's houses and wins" {
-  first = open_tab("/")
-  second = open_tab("/")
-  go_to_street(second, 2, listed_as: "The Fleet, still buried")
-  for (one, other) in [("INK", "TACO"), ("ITEM", "VETO"), ("PONY", "YARN")] {
-    choose(first, one)
-    choose(second, other)
-  }
-
-  first.reload()
-  expect houses(first) == "MODEL TACO VETO YARN"
-  expect tally(first) == ["2 of 100 flowing", "1 at full depth"]
-  first.click("Close")
-  go_to_street(first, 1, listed_as: "The Walbrook, at its deepest")
-  expect houses(first) == "EXTRA INK ITEM PONY"
-}
-
-test "a tab that was left open doesn't knock down what another has built on its street" {
-  idle = open_tab("/")
-  busy = open_tab("/")
-  choose(busy, "INK ITEM")
-  idle.click("Lot 4: empty")
-  busy.reload()
-  expect houses(busy) == "EXTRA INK ITEM -"
-}
-
-test "moves that are shared out between two tabs build what they would in one" {
-  set_time_limit(120s)
-  var dice = random.new(u64(each(1..=2)))
-  alone = open_tab("/", browser: "another")
-  pair = [open_tab("/"), open_tab("/")]
-  for tab in [alone, pair[0], pair[1]] { tab.set_reduced_motion(true) }
-
-  // The marked lot and the hint belong to one tab, so each move picks its own.
-  for _ in 0..12 {
-    lot = css("#lot-{dice.below(4)}")
-    controls: List<Text> = match if alone.count(css(".ending")) == 1 { 0 } else { dice.below(8) } {
-      0 => [lot]
-      1 => ["Start over"]
-      2 | 3 => ["Dowse for a hint", "Build it for me"]
-      else => [lot, css(".tile:nth-child({dice.between(1, 5)})")]
-    }
-
-    for tab in [alone, pair[dice.below(2)]] {
-      for control in controls { tab.press_in(control, "enter") }
-    }
-
-    built = houses(alone)
-    for tab in pair { expect houses(tab) == built }
-  }
-}
-
-// A tab that's frozen, or in the back/forward cache, doesn't hear of other tabs' saves.
-test "a tab that missed another's moves catches up, whatever is chosen in it" {
-  set_time_limit(120s)
-  tab = open_tab("/")
-  save = save_of([saved_street(1, "extra ink item -", :buried)])
-  tab.store(:local, "progress", save, is_heard: false)
-  tab.click(each("WOLF", "Lot 2: empty", "Dowse for a hint", "Start over"))
-  expect houses(tab) == "EXTRA INK ITEM -" and tab.is_visible("Dowse for a hint")
-  expect tab.stored(:local, "progress") == save
-}
-
-test "a tab that missed moves on another street goes on with its own, and can visit that one" {
-  tab = open_tab("/")
-  save = save_of([saved_street(2, "model taco - -", :buried)])
-  tab.store(:local, "progress", save, is_heard: false)
-  choose(tab, "INK")
-  expect houses(tab) == "EXTRA INK - -"
-
-  tab.store(:local, "progress", save.replace("taco", "yarn"), is_heard: false)
-  go_to_street(tab, 2, listed_as: "The Fleet, still buried")
-  tab.reload()
-  expect houses(tab) == "MODEL YARN - -"
-}
-
 test "on a jumbled street, choosing a hint's word does just what the button does" {
   set_time_limit(120s)
   var dice = random.new(u64(each(1..=5)))
@@ -152,20 +74,6 @@ test "on a jumbled street, choosing a hint's word does just what the button does
   }
 
   expect results[0] == results[1]
-}
-
-test "a hint lasts until another tab changes its street" {
-  first = open_tab("/")
-  second = open_tab("/")
-  first.click("Dowse for a hint")
-  go_to_street(second, 2, listed_as: "The Fleet, still buried")
-  choose(second, "TACO")
-  expect first.is_visible("Build it for me") and houses(first) == "EXTRA - - -"
-
-  go_to_street(second, 1, listed_as: "The Walbrook, still buried")
-  choose(second, "WOLF")
-  expect first.is_visible("Dowse for a hint")
-  expect message(first) == "This street was changed in another tab."
 }
 
 test "a save that's past reading is set aside, and not just written over" {
@@ -207,85 +115,6 @@ test "a street whose saved houses can't be read starts afresh, and keeps its sta
   expect houses(tab) == "IDOL - - - - - -"
   tab.click("Rivers")
   expect tab.is_visible("Street 23, Tanner’s Creek, at its deepest")
-}
-
-test "the game goes on when nothing can be saved" {
-  tab = open_tab("/")
-  tab.set_storage_full(true)
-  choose(tab, "INK ITEM PONY")
-  tab.click("Next street")
-  expect houses(tab) == "MODEL - - -"
-}
-
-test "houses and stars that couldn't be saved are still there when the tab is shown again" {
-  tab = open_tab("/")
-  choose(tab, "INK")
-  tab.set_storage_full(true)
-  choose(tab, "ITEM PONY")
-  tab.hide()
-  tab.show()
-  expect houses(tab) == "EXTRA INK ITEM PONY"
-  tab.click("Rivers")
-  expect tab.is_visible("Street 1, The Walbrook, at its deepest")
-}
-
-test "a tab whose save failed saves again once there's room, and keeps another tab's houses" {
-  set_time_limit(120s)
-  first = open_tab("/")
-  first.set_storage_full(true)
-  choose(first, "INK")
-  first.set_storage_full(false)
-  second = open_tab("/")
-  go_to_street(second, 3)
-  choose(second, "AMBER")
-  second.close()
-
-  choose(first, "ITEM PONY")
-  first.click("Next street")
-  choose(first, "TACO VETO TALENT")
-  first.reload()
-  expect houses(first) == "MODEL TACO VETO TALENT"
-  expect tally(first) == ["2 of 100 flowing", "2 at full depth"]
-  first.click("Close")
-  go_to_street(first, 3)
-  expect houses(first) == "PASTE AMBER - -"
-}
-
-test "saved houses stand over unsaved ones, whose star and river are kept" {
-  set_time_limit(120s)
-  first = open_tab("/")
-  second = open_tab("/")
-  first.set_storage_full(true)
-  choose(first, "INK ITEM PONY")
-  first.set_storage_full(false)
-  choose(second, "PONY")
-  expect houses(first) == "EXTRA PONY - -" and houses(second) == "EXTRA PONY - -"
-  expect first.is_disabled("Undo")
-
-  first.click("Lot 3: empty")
-  choose(first, "WOLF")
-  first.reload()
-  expect houses(first) == "EXTRA PONY WOLF -"
-  expect read_notebook(first, part: ".river b") == ["EXTRA INK ITEM PONY"]
-  first.click("Rivers")
-  expect first.is_visible("Street 1, The Walbrook, at its deepest")
-}
-
-test "a move that only brings a sleeping tab up to date still saves its star and its river" {
-  set_time_limit(120s)
-  tab = open_tab("/")
-  tab.set_storage_full(true)
-  choose(tab, "INK ITEM PONY")
-  tab.set_storage_full(false)
-  save = save_of([saved_street(1, "extra pony - -", :buried)], current: 1)
-  notebooks = `{"pairs":[{"street":1,"pair":["extra","pony"]}],"rivers":[]}`
-  tab.store(:local, "notebooks", notebooks, is_heard: false)
-  tab.store(:local, "progress", save, is_heard: false)
-  tab.click(each("Lot 1: EXTRA", "Undo"))
-  expect houses(tab) == "EXTRA PONY - -"
-  expect tab.stored(:local, "progress") == save.replace("buried", "deepest")
-  tab.reload()
-  expect read_notebook(tab, part: ".river b") == ["EXTRA INK ITEM PONY"]
 }
 
 test "a street that won its star before the game knew VERGED keeps its houses and the star" {

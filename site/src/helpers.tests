@@ -94,6 +94,10 @@ pub fn tally(tab: BrowserTab) -> List<Text> {
   tab.texts(css(".tally span"))
 }
 
+// Two entries of street 1's notebook.
+pub const extra_ink = "EXTRA INK: RAIN (watery), TRAIN (any word)"
+pub const extra_wolf = "EXTRA WOLF: RAW (any word)"
+
 // Opens the notebook, reads its headings and entries, and closes it.
 pub fn read_notebook(tab: BrowserTab, part: Str = ".leaf h3, .leaf li") -> List<Text> {
   tab.click("Notebook")

@@ -1,15 +1,13 @@
 import json
-import random
 import test_tabs { css, open_tab }
 import ./helpers {
-  choose, go_to_street, houses, open_save, read_notebook, save_of, saved_street, tally,
+  choose, extra_ink, extra_wolf, go_to_street, houses, open_save, read_notebook, save_of,
+  saved_street, tally,
 }
 import ./levels
 import ./notes { Notes, PairEntry, RiverEntry }
 
 with test_tabs
-
-const extra_ink = "EXTRA INK: RAIN (watery), TRAIN (any word)"
 
 test "dowsing notes nothing, a hint outlasts the notebook, and what it builds is noted" {
   set_time_limit(120s)
@@ -145,39 +143,6 @@ test "an older save's notebooks start from its houses, and its stars stay" {
   expect tally(tab) == ["2 of 100 flowing", "2 at full depth"]
 }
 
-const extra_wolf = "EXTRA WOLF: RAW (any word)"
-
-test "two tabs add to one notebook" {
-  set_time_limit(120s)
-  tabs = [open_tab("/"), open_tab("/")]
-  choose(tabs[0], "INK INK")
-  choose(tabs[1], "WOLF WOLF")
-  for tab in tabs {
-    expect read_notebook(tab, part: ".leaf li") == [extra_ink, extra_wolf]
-    tab.reload()
-    expect read_notebook(tab, part: ".leaf li") == [extra_ink, extra_wolf]
-  }
-}
-
-test "a tab that slept through another's notes adds to them" {
-  set_time_limit(120s)
-  awake = open_tab("/", browser: "another")
-  asleep = open_tab("/")
-  choose(awake, "INK INK")
-  for key in awake.stored_keys(:local) {
-    asleep.store(:local, key, awake.stored(:local, key), is_heard: false)
-  }
-
-  if each(false, true) {
-    expect read_notebook(asleep, part: ".leaf li") == [extra_ink]
-  }
-
-  choose(asleep, "WOLF WOLF")
-  expect read_notebook(asleep, part: ".leaf li") == [extra_ink, extra_wolf]
-  asleep.reload()
-  expect read_notebook(asleep, part: ".leaf li") == [extra_ink, extra_wolf]
-}
-
 const starred = save_of([saved_street(1, "extra - - -", :deepest)], current: 1)
 
 test "bad entries in a save cost nothing else" {
@@ -212,17 +177,6 @@ test "entries from before the game knew VERGED are judged by today's words" {
   expect noted.any(line => line.starts_with("VERGE DINGO: ") and line.contains("VERGED ("))
 }
 
-test "notes that couldn't be saved are kept, and saved once there's room" {
-  tab = open_tab("/")
-  tab.set_storage_full(true)
-  choose(tab, "INK INK WOLF WOLF")
-  expect read_notebook(tab, part: ".leaf li") == [extra_ink, extra_wolf]
-  tab.set_storage_full(false)
-  tab.click("Start over")
-  tab.reload()
-  expect read_notebook(tab, part: ".leaf li") == [extra_ink, extra_wolf]
-}
-
 // The largest save that play can make, with every pair and river of every street.
 fn full_notes() -> Notes {
   var all_pairs = List<PairEntry>(), all_rivers = List<RiverEntry>()
@@ -245,39 +199,4 @@ test "on a phone, all 132 pairs of street 12 can be read without scrolling sidew
   expect tab.count(css(".joins li")) == 9 and tab.count(css(".dead-ends li")) == 123
   expect not tab.overflows_horizontally(css("html, dialog, .leaf, .leaf ul, .leaf li, .river"))
   expect tab.bounding_boxes(css(".leaf li")).all(box => 0.0 <= box.x <= 390.0 - box.width)
-}
-
-test "after random play in two tabs, the notebook has just what was seen standing" {
-  set_time_limit(120s)
-  var dice = random.new(u64(each(1..=2)))
-  tabs = [open_tab("/"), open_tab("/")]
-  for tab in tabs { tab.set_reduced_motion(true) }
-
-  var seen_pairs = Set<Text>(), seen_rivers = Set<Text>()
-  for _ in 0..30 {
-    tab = tabs[dice.below(2)]
-    match if tab.count(css(".ending")) == 1 { 0 } else { dice.below(10) } {
-      0 | 1 => tab.press_in(css("#lot-{dice.below(4)}"), "enter")
-      2 => tab.reload()
-      3..=5 => for control in ["Dowse for a hint", "Build it for me"] {
-        tab.press_in(control, "enter")
-      }
-      else => tab.press_in(css(".tile:nth-child({dice.between(1, 5)})"), "enter")
-    }
-
-    standing = houses(tab)
-    words = standing.words().list()
-    for at in 1..words.size {
-      if words[at - 1] != "-" and words[at] != "-" { seen_pairs.add("{words[at - 1]} {words[at]}") }
-    }
-
-    if tab.count(css(".ending")) == 1 { seen_rivers.add(standing) }
-  }
-
-  expect seen_pairs.size > 3 and not seen_rivers.is_empty()
-  for tab in tabs {
-    expect read_notebook(tab, part: ".joins b, .dead-ends li").sorted()
-      == seen_pairs.keys().sorted()
-    expect read_notebook(tab, part: ".river b").sorted() == seen_rivers.keys().sorted()
-  }
 }

@@ -1,13 +1,108 @@
-// Plays in three tabs while the storage fills and empties, beside a plain model of what's saved.
+// Play while the storage is full, and after it has room again.
 import json
 import random
 import test_tabs { BrowserTab, css, open_tab }
-import ./helpers { go_to_street, houses, spelled }
+import ./helpers {
+  choose, extra_ink, extra_wolf, go_to_street, houses, read_notebook, save_of, saved_street,
+  spelled, tally,
+}
 import ./levels { Number }
 import ./notes { Notes, PairEntry, RiverEntry }
 import ./progress { Progress }
 
 with test_tabs
+
+test "the game goes on when nothing can be saved" {
+  tab = open_tab("/")
+  tab.set_storage_full(true)
+  choose(tab, "INK ITEM PONY")
+  tab.click("Next street")
+  expect houses(tab) == "MODEL - - -"
+}
+
+test "houses and stars that couldn't be saved are still there when the tab is shown again" {
+  tab = open_tab("/")
+  choose(tab, "INK")
+  tab.set_storage_full(true)
+  choose(tab, "ITEM PONY")
+  tab.hide()
+  tab.show()
+  expect houses(tab) == "EXTRA INK ITEM PONY"
+  tab.click("Rivers")
+  expect tab.is_visible("Street 1, The Walbrook, at its deepest")
+}
+
+test "a tab whose save failed saves again once there's room, and keeps another tab's houses" {
+  set_time_limit(120s)
+  first = open_tab("/")
+  first.set_storage_full(true)
+  choose(first, "INK")
+  first.set_storage_full(false)
+  second = open_tab("/")
+  go_to_street(second, 3)
+  choose(second, "AMBER")
+  second.close()
+
+  choose(first, "ITEM PONY")
+  first.click("Next street")
+  choose(first, "TACO VETO TALENT")
+  first.reload()
+  expect houses(first) == "MODEL TACO VETO TALENT"
+  expect tally(first) == ["2 of 100 flowing", "2 at full depth"]
+  first.click("Close")
+  go_to_street(first, 3)
+  expect houses(first) == "PASTE AMBER - -"
+}
+
+test "saved houses stand over unsaved ones, whose star and river are kept" {
+  set_time_limit(120s)
+  first = open_tab("/")
+  second = open_tab("/")
+  first.set_storage_full(true)
+  choose(first, "INK ITEM PONY")
+  first.set_storage_full(false)
+  choose(second, "PONY")
+  expect houses(first) == "EXTRA PONY - -" and houses(second) == "EXTRA PONY - -"
+  expect first.is_disabled("Undo")
+
+  first.click("Lot 3: empty")
+  choose(first, "WOLF")
+  first.reload()
+  expect houses(first) == "EXTRA PONY WOLF -"
+  expect read_notebook(first, part: ".river b") == ["EXTRA INK ITEM PONY"]
+  first.click("Rivers")
+  expect first.is_visible("Street 1, The Walbrook, at its deepest")
+}
+
+test "a move that only brings a sleeping tab up to date still saves its star and its river" {
+  set_time_limit(120s)
+  tab = open_tab("/")
+  tab.set_storage_full(true)
+  choose(tab, "INK ITEM PONY")
+  tab.set_storage_full(false)
+  save = save_of([saved_street(1, "extra pony - -", :buried)], current: 1)
+  notebooks = `{"pairs":[{"street":1,"pair":["extra","pony"]}],"rivers":[]}`
+  tab.store(:local, "notebooks", notebooks, is_heard: false)
+  tab.store(:local, "progress", save, is_heard: false)
+  tab.click(each("Lot 1: EXTRA", "Undo"))
+  expect houses(tab) == "EXTRA PONY - -"
+  expect tab.stored(:local, "progress") == save.replace("buried", "deepest")
+  tab.reload()
+  expect read_notebook(tab, part: ".river b") == ["EXTRA INK ITEM PONY"]
+}
+
+test "notes that couldn't be saved are kept, and saved once there's room" {
+  tab = open_tab("/")
+  tab.set_storage_full(true)
+  choose(tab, "INK INK WOLF WOLF")
+  expect read_notebook(tab, part: ".leaf li") == [extra_ink, extra_wolf]
+  tab.set_storage_full(false)
+  tab.click("Start over")
+  tab.reload()
+  expect read_notebook(tab, part: ".leaf li") == [extra_ink, extra_wolf]
+}
+
+// The last test plays in three tabs while the storage fills and empties, beside this plain model.
 
 // The houses of some streets, and lines such as "1 star" or "2 pair MODEL TACO" for what's earned.
 data Work { houses: Map<Int, Text> = Map(), earned: Set<Text> = Set() }

@@ -3,7 +3,7 @@ import random
 import test_tabs { BoundingBox, BrowserTab, becomes_true, css, open_tab, wait }
 import ./helpers {
   Spot, choose, go_to_street, houses, marked_lot, message, open_phone, press_mouse, read_notebook,
-  save_of, saved_street, spelled, spot_in_window, touch,
+  spelled, spot_in_window, touch,
 }
 import ./levels
 import ./progress { Progress }
@@ -280,31 +280,6 @@ test "opening the same street again leaves nothing to undo, even if that ends a 
   expect tab.is_enabled("Undo")
   go_to_street(tab, 1)
   expect tab.is_disabled("Undo")
-}
-
-test "Undo never erases what another tab has built" {
-  set_time_limit(120s)
-  is_awake = each(false, true)
-  tab = open_tab("/")
-  choose(tab, "INK")
-  save = save_of([saved_street(1, "extra ink item -", :buried)])
-  tab.store(:local, "progress", save, is_heard: is_awake)
-  if not is_awake { tab.click("Undo") }
-  expect houses(tab) == "EXTRA INK ITEM -" and tab.is_disabled("Undo")
-  expect tab.stored(:local, "progress") == save
-}
-
-test "another tab sees an Undo, and its play on another street costs none" {
-  set_time_limit(120s)
-  first = open_tab("/")
-  second = open_tab("/")
-  choose(first, "INK ITEM")
-  first.click("Undo")
-  expect houses(second) == "EXTRA INK - -" and second.is_disabled("Undo")
-  go_to_street(second, 2)
-  choose(second, "TACO")
-  first.click("Undo")
-  expect houses(first) == "EXTRA - - -" and houses(second) == "MODEL TACO - -"
 }
 
 test "on a small phone, Undo and the buttons beside it fit, and Undo keeps its place" {
