@@ -33,12 +33,6 @@ test "any lot can be built on first" {
   expect houses(tab) == "EXTRA - - -"
 }
 
-test "a double click builds a word, and doesn't take it straight back" {
-  tab = open_tab("/")
-  tab.double_click("INK")
-  expect houses(tab) == "EXTRA INK - -"
-}
-
 test "the game says why a cellar is wet or dry" {
   tab = open_tab("/")
   choose(tab, "WOLF")

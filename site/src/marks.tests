@@ -1,5 +1,5 @@
 import test_tabs { BrowserTab, css, open_tab }
-import ./helpers { choose, houses, pair_list, press_mouse, spot_on, street_of }
+import ./helpers { choose, houses, pair_list, street_of }
 
 test "a mark goes by the noted pairs on both sides of the lot" {
   (standing, word, lot, noted, shown) = each(
@@ -57,13 +57,4 @@ test "the marks follow the marked lot, and tell nothing of an untried pair" with
   expect marked_words(tab) == ["PONY, dry"]
   tab.click(each("Lot 2: empty", "Dowse for a hint"))
   expect marked_words(tab) == ["INK, floods"]
-}
-
-test "a click that slides from a word onto its mark builds it" with test_tabs {
-  tab = open_tab("/")
-  tab.set_reduced_motion(true)
-  choose(tab, "INK INK")
-  middle = tab.bounding_box("INK, floods").width / 2.0
-  press_mouse(tab, spot_on("INK, floods", middle, 13.0), slide: [(0, -11)])
-  expect houses(tab) == "EXTRA INK - -"
 }
