@@ -1,55 +1,106 @@
+// The moves, and the hints.
 import json
 import random
-import test_tabs { css, open_tab }
-import ./helpers { choose, go_to_street, houses, open_save, save_of, saved_street, tally }
+import test_tabs { BrowserTab, css, open_tab }
+import ./helpers { choose, houses, message, open_save, street_with }
 
 with test_tabs
 
-test "a reload comes back to the same street, as it was left" {
+test "a house comes down from the street or the tray, and its lot is filled next" {
   tab = open_tab("/")
-  choose(tab, "INK ITEM PONY")
-  tab.click("Next street")
+  choose(tab, "WOLF INK")
+  tab.click("Lot 2: WOLF")
+  expect houses(tab) == "EXTRA - INK -"
+  choose(tab, "INK PONY")
+  expect houses(tab) == "EXTRA - PONY -"
+}
+
+test "any lot can be built on first" {
+  tab = open_tab("/")
+  tab.click("Lot 4: empty")
+  choose(tab, "PONY INK")
+  expect houses(tab) == "EXTRA INK - PONY"
+  tab.click("Start over")
+  expect houses(tab) == "EXTRA - - -"
+}
+
+test "a full street takes no more words" {
+  tab = open_tab("/")
+  choose(tab, "WOLF PONY INK ITEM")
+  expect houses(tab) == "EXTRA WOLF PONY INK"
+  expect message(tab) == "Every lot is taken. Choose a house to take it down."
+}
+
+test "a hint clears the lot and gives the hidden word, and then builds the house" {
+  tab = open_tab("/")
+  choose(tab, "INK WOLF")
+  tab.click("Dowse for a hint")
+  expect message(tab) == "The dowsing rod dips. The right word on lot 3 would help to hide KITE."
+  expect tab.texts(css(".hidden-word, .whisper, .unknown")) == ["RAIN", "KITE", "?"]
+  expect houses(tab) == "EXTRA INK - -"
+  tab.click("Build it for me")
+  expect houses(tab) == "EXTRA INK ITEM -" and tab.count(css(".whisper")) == 0
+}
+
+test "the word that's chosen after a hint goes on the hint's lot" {
+  tab = open_tab("/")
   tab.click("Lot 3: empty")
-  choose(tab, "VETO")
-  tab.reload()
-  expect houses(tab) == "MODEL - VETO -"
+  choose(tab, "ITEM")
+  expect message(tab) == "That house needs a neighbor."
+  tab.click("Dowse for a hint")
+  choose(tab, "INK")
+  expect houses(tab) == "EXTRA INK ITEM -"
 }
 
-// This is literal text, since it's what players have stored.
-test "a save and its notebooks are written in the form that they've always had" {
+// The hint clears lot 2, and its word is INK, which stands on lot 4.
+fn hint_for_a_built_word() -> BrowserTab {
   tab = open_tab("/")
-  choose(tab, "INK ITEM PONY")
-  tab.click("Next street")
-  expect tab.stored(:local, "progress")
-    == `{"current":2,"visits":[[1,{"lots":["extra","ink","item","pony"],"best":"deepest"}],`
-      + `[2,{"lots":["model",null,null,null],"best":"buried"}]]}`
-  expect tab.stored(:local, "notebooks")
-    == `{"pairs":[{"street":1,"pair":["extra","ink"]},{"street":1,"pair":["ink","item"]},`
-      + `{"street":1,"pair":["item","pony"]}],`
-      + `"rivers":[{"street":1,"river":["extra","ink","item","pony"]}]}`
+  choose(tab, "ITEM PONY INK")
+  tab.click("Dowse for a hint")
+  tab
 }
 
-test "every kind of move is saved" {
-  set_time_limit(120s)
-  (control, left) = each(
-    ("ITEM", "EXTRA WOLF ITEM -"),
-    ("WOLF", "EXTRA - - -"),
-    ("Lot 1: EXTRA", "- WOLF - -"),
-    ("Dowse for a hint", "EXTRA - - -"),
-    ("Start over", "EXTRA - - -"),
-  )
-  tab = open_tab("/")
-  choose(tab, "WOLF")
-  tab.click(control)
+test "a hint's word moves to the hint's lot when it's chosen in the tray" {
+  tab = hint_for_a_built_word()
+  choose(tab, "INK")
+  expect houses(tab) == "EXTRA INK PONY -"
+  expect message(tab) == "RAIN runs through EXTRA INK. The river finds no word across INK PONY."
+  expect tab.is_visible("Dowse for a hint")
   tab.reload()
-  expect houses(tab) == left
+  expect houses(tab) == "EXTRA INK PONY -"
 }
 
-test "a street that's only been opened is the one that a reload comes back to" {
+test "a wrong word moves to the hint's lot too, and comes down once the hint has ended" {
+  tab = hint_for_a_built_word()
+  choose(tab, "PONY")
+  expect houses(tab) == "EXTRA PONY - INK"
+  expect message(tab) == "TRAP hides in EXTRA PONY, but that cellar wants a watery word."
+  choose(tab, "PONY")
+  expect houses(tab) == "EXTRA - - INK"
+}
+
+test "a house that's chosen on the street comes down, even if it's the hint's word" {
+  tab = hint_for_a_built_word()
+  tab.click("Lot 4: INK")
+  expect houses(tab) == "EXTRA - PONY -" and message(tab) == "Choose a word for lot 4."
+}
+
+test "the hints finish a long street whose houses are all one lot too far along" {
+  tab = street_with(23, 2, "IDOL DENT EASEL VERGE DINGO RING")
+  for _ in 0..7 {
+    if tab.count(css(".ending")) == 1 { break }
+    tab.click("Dowse for a hint")
+    tab.click("Build it for me")
+  }
+
+  expect tab.is_visible("Tanner’s Creek reaches the harbor!")
+}
+
+test "a hint is dropped when the street changes" {
   tab = open_tab("/")
-  go_to_street(tab, 5, listed_as: "The Poddle, still buried")
-  tab.reload()
-  expect houses(tab) == "TUNDRA - - - -"
+  tab.click("Dowse for a hint")
+  tab.click("Lot 1: EXTRA")
+  expect tab.is_visible("Dowse for a hint") and tab.count(css(".whisper")) == 0
 }
 
 test "on a jumbled street, choosing a hint's word does just what the button does" {
@@ -74,91 +125,4 @@ test "on a jumbled street, choosing a hint's word does just what the button does
   }
 
   expect results[0] == results[1]
-}
-
-test "a save that's past reading is set aside, and not just written over" {
-  save = "street 23: deepest"
-  tab = open_tab("/")
-  tab.store(:local, "progress", save)
-  tab.reload()
-  choose(tab, "INK")
-  expect tab.stored(:local, "progress.unread") == save
-}
-
-test "a save that can't be read starts the game afresh" {
-  tab = open_tab("/")
-  tab.store(:local, "progress", each("nonsense", `{"current": 101}`, `{"current": 0}`))
-  tab.reload()
-  expect houses(tab) == "EXTRA - - -"
-}
-
-test "a save whose current street is 101 keeps its star, before and after the next move" {
-  save = `{"current":101,"visits":[[23,{"lots":["idol",null,"easel"],"best":"deepest"}]]}`
-  tab = open_tab("/")
-  tab.store(:local, "progress", save)
-  tab.reload()
-  expect tally(tab) == ["1 of 100 flowing", "1 at full depth"]
-  tab.press("escape")
-  choose(tab, "INK")
-  expect tab.stored(:local, "progress.replaced") == save
-
-  tab.reload()
-  expect houses(tab) == "EXTRA INK - -"
-  go_to_street(tab, 23, listed_as: "Tanner’s Creek, at its deepest")
-  expect houses(tab) == "IDOL - EASEL - - - -"
-}
-
-test "a street whose saved houses can't be read starts afresh, and keeps its star" {
-  tab = open_tab("/")
-  tab.store(:local, "progress", `{"current":23,"visits":[[23,{"lots":7,"best":"deepest"}],[2,{"lo`)
-  tab.reload()
-  expect houses(tab) == "IDOL - - - - - -"
-  tab.click("Rivers")
-  expect tab.is_visible("Street 23, Tanner’s Creek, at its deepest")
-}
-
-test "a street that won its star before the game knew VERGED keeps its houses and the star" {
-  save = `{"current":23,"visits":[[23,`
-    + `{"lots":["edge","dent","easel","verge","niece","dingo","ring"],"best":"deepest"}]]}`
-  tab = open_tab("/")
-  tab.store(:local, "progress", save)
-  tab.reload()
-  expect houses(tab) == "EDGE DENT EASEL VERGE NIECE DINGO RING"
-  expect tab.is_visible("Tanner’s Creek reaches the harbor!")
-  expect tab.texts(css(".depth")) == ["Your river is 33 letters deep. This tray hides one of 34."]
-
-  // A visit saves the street again, and so does starting over.
-  go_to_street(tab, 23, listed_as: "Tanner’s Creek, at its deepest")
-  tab.click("Dig deeper")
-  expect houses(tab) == "IDOL - - - - - -"
-  tab.reload()
-  expect tally(tab) == ["1 of 100 flowing", "1 at full depth"]
-  expect tab.is_visible("Street 23, Tanner’s Creek, at its deepest")
-}
-
-test "houses that a newly learned word completes keep the star that they're shown to win" {
-  set_time_limit(120s)
-  record = saved_street(13, "gate domino usher editor rental king", :buried)
-  tab = open_save(save_of([record], current: 13))
-  expect tab.texts(css(".depth")) == ["Your river is 33 letters deep. None in this tray is deeper."]
-  tab.click(each("Next street", "Build it again"))
-  tab.reload()
-  tab.click("Rivers")
-  expect tab.is_visible("Street 13, Abbot’s Rill, at its deepest")
-}
-
-test "a street that comes from a save has the better of its saved result and the one it shows" {
-  set_time_limit(120s)
-  streets: List<Text> = ["extra ink - -", "wolf ink item pony", "extra ink item pony"]
-  is_from_another_tab = each(false, true)
-  tab = open_tab("/")
-  for shown, words in streets {
-    for recorded, best in Standing.all {
-      save = save_of([saved_street(1, words, best)], current: 1)
-      tab.store(:local, "progress", save, is_heard: is_from_another_tab)
-      if not is_from_another_tab { tab.reload() }
-      better = Standing.all[max(shown, recorded)]
-      expect tab.stored(:local, "progress") == save_of([saved_street(1, words, better)], current: 1)
-    }
-  }
 }

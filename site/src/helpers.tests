@@ -1,4 +1,4 @@
-import test_tabs { BrowserTab, css, open_blank_tab, wait }
+import test_tabs { BrowserTab, css, open_blank_tab, open_tab, wait }
 import ./levels
 import ./lexicon { word_list }
 import ./pairs { Pair }
@@ -86,6 +86,16 @@ pub fn go_to_street(tab: BrowserTab, number: levels.Number, listed_as: Str? = no
     some(label) => tab.click("Street {number}, {label}")
     none => tab.click(css(".entry[aria-label^='Street {number},']"))
   }
+}
+
+// Opens a street, takes down the house that's given, and builds the words from a lot on.
+pub fn street_with(number: levels.Number, lot: Int, words: Str) -> BrowserTab {
+  tab = open_tab("/")
+  go_to_street(tab, number, listed_as: "{levels.place(number).river}, still buried")
+  tab.click(css("#lot-0"))
+  if lot > 1 { tab.click("Lot {lot}: empty") }
+  choose(tab, words)
+  tab
 }
 
 // Opens Rivers, reads its two totals, and leaves it open.
