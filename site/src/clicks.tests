@@ -2,7 +2,7 @@
 import random
 import test_tabs { BoundingBox, BrowserTab, css, open_tab, wait }
 import ./helpers {
-  Slide, choose, go_to_street, hold_finger, houses, open_phone, open_tablet, press_mouse,
+  Slide, choose, go_to_street, hold_finger, houses, middle_of, open_phone, open_tablet, press_mouse,
   spot_in_window, spot_on, touch,
 }
 
@@ -251,6 +251,22 @@ test "a slow tap presses any button, even if the browser sends no click" {
     tab.finger_up()
     expect (control, houses(tab)) == (control, left)
   }
+}
+
+test "slow taps open and close the sheets, and open a street" {
+  set_time_limit(120s)
+  tab = open_phone()
+  for (control, sheets) in [
+    ("Rivers", 1),
+    ("Street 2, The Fleet, still buried", 0),
+    ("Notebook", 1),
+    ("Close", 0),
+  ] {
+    touch(tab, spot_on(control, 15.0, 15.0), rest: 700ms)
+    expect (control, tab.count(css("dialog"))) == (control, sheets)
+  }
+
+  expect houses(tab) == "MODEL - - -" and tab.is_disabled("Undo")
 }
 
 test "a finger that rests on an empty lot can still swipe the picture" {

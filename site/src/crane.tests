@@ -1,6 +1,8 @@
 // Where a dragged word goes.
 import test_tabs { css, open_tab }
-import ./helpers { choose, hold_finger, houses, open_tablet, spot_on }
+import ./helpers {
+  choose, hold_finger, houses, message, middle_of, open_phone, open_tablet, spot_on,
+}
 
 with test_tabs
 
@@ -59,4 +61,18 @@ test "a finger rests on a word to lift it, and an interrupted touch builds nothi
   if is_interrupted { tab.cancel_touch() } else { tab.finger_up() }
   expect houses(tab) == if is_interrupted { "EXTRA - - -" } else { "EXTRA - INK -" }
   expect tab.count(css(".load")) == 0
+}
+
+test "a house that's dropped on the strip comes down" {
+  set_time_limit(120s)
+  tab = open_phone()
+  choose(tab, "INK")
+  hold_finger(tab, spot_on("Lot 2: INK", 20.0, 100.0), rest: 600ms)
+  third_lot = tab.bounding_boxes(css(".plot"))[2]
+  spot = middle_of(tab, third_lot)
+  tab.finger_move(spot.target, spot.x, spot.y)
+  tab.finger_up()
+  expect houses(tab) == "EXTRA - - -" and message(tab) == "Choose a word for lot 2."
+  tab.click("Undo")
+  expect houses(tab) == "EXTRA INK - -"
 }

@@ -1,4 +1,4 @@
-import test_tabs { BrowserTab, css, open_blank_tab, open_tab, wait }
+import test_tabs { BoundingBox, BrowserTab, css, open_blank_tab, open_tab, wait }
 import ./levels
 import ./lexicon { word_list }
 import ./pairs { Pair }
@@ -127,6 +127,10 @@ pub fn spot_on(target: Str, x: F64, y: F64) -> Spot { Spot { target, x, y } }
 pub fn spot_in_window(tab: BrowserTab, x: F64, y: F64) -> Spot {
   page = tab.bounding_box(css("html"))
   spot_on(css("html"), x - page.x, y - page.y)
+}
+
+pub fn middle_of(tab: BrowserTab, box: BoundingBox) -> Spot {
+  spot_in_window(tab, box.x + box.width / 2.0, box.y + box.height / 2.0)
 }
 
 // The points that a press passes through, in pixels from where it began.

@@ -91,6 +91,20 @@ test "a move that only brings a sleeping tab up to date still saves its star and
   expect read_notebook(tab, part: ".river b") == ["EXTRA INK ITEM PONY"]
 }
 
+test "undoing a win that couldn't be saved still saves its star and its river" {
+  set_time_limit(120s)
+  tab = open_tab("/")
+  tab.set_storage_full(true)
+  choose(tab, "INK ITEM PONY")
+  tab.set_storage_full(false)
+  tab.click("Undo")
+  tab.reload()
+  expect houses(tab) == "EXTRA INK ITEM -"
+  expect read_notebook(tab, part: ".river b") == ["EXTRA INK ITEM PONY"]
+  tab.click("Rivers")
+  expect tab.is_visible("Street 1, The Walbrook, at its deepest")
+}
+
 test "notes that couldn't be saved are kept, and saved once there's room" {
   tab = open_tab("/")
   tab.set_storage_full(true)

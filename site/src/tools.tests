@@ -1,9 +1,7 @@
 // The row of buttons at the foot of the window.
 import random
 import test_tabs { BoundingBox, BrowserTab, becomes_true, css, open_tab, wait }
-import ./helpers {
-  Spot, choose, go_to_street, houses, open_phone, press_mouse, spot_in_window, touch,
-}
+import ./helpers { choose, go_to_street, houses, middle_of, open_phone, press_mouse, touch }
 import ./levels
 
 with test_tabs
@@ -35,10 +33,6 @@ fn press_twice(tab: BrowserTab, twice: Twice) {
       tab.press("enter")
     }
   }
-}
-
-fn middle_of(tab: BrowserTab, box: BoundingBox) -> Spot {
-  spot_in_window(tab, box.x + box.width / 2.0, box.y + box.height / 2.0)
 }
 
 test "a second press in Undo's spot undoes, however late it comes" {

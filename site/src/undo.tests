@@ -53,6 +53,51 @@ test "Undo brings back a hint, and then the house that the hint cleared" {
   expect tab.is_visible("Dowse for a hint") and tab.count(css(".whisper")) == 0
 }
 
+test "choosing a word for a full street isn't a move" {
+  tab = open_tab("/")
+  choose(tab, "WOLF PONY INK ITEM")
+  expect message(tab) == "Every lot is taken. Choose a house to take it down."
+  tab.click("Undo")
+  expect houses(tab) == "EXTRA WOLF PONY -"
+  expect message(tab) == "The river finds no word across WOLF PONY."
+}
+
+test "starting over on a new street is a move only if it ends a hint" {
+  tab = open_tab("/")
+  tab.click("Start over")
+  expect tab.is_disabled("Undo")
+  tab.click("Dowse for a hint")
+  tab.click("Start over")
+  expect tab.is_visible("Dowse for a hint") and tab.count(css(".whisper")) == 0
+  tab.click("Undo")
+  expect_first_hint(tab)
+}
+
+test "a drag ends a hint, and one Undo brings it back" {
+  tab = open_tab("/")
+  tab.click("Dowse for a hint")
+  tab.drag("INK", "Lot 4: empty")
+  expect houses(tab) == "EXTRA - - INK" and message(tab) == "That house needs a neighbor."
+  expect tab.is_visible("Dowse for a hint") and tab.count(css(".whisper")) == 0
+  tab.click("Undo")
+  expect_first_hint(tab)
+}
+
+fn expect_first_hint(tab: BrowserTab) {
+  expect houses(tab) == "EXTRA - - -" and marked_lot(tab) == "Lot 2: empty"
+  expect message(tab) == "The dowsing rod dips. The right word on lot 2 would help to hide RAIN."
+  expect tab.texts(css(".whisper")) == ["RAIN"] and tab.is_visible("Build it for me")
+}
+
+test "choosing the river that's already built isn't a move" {
+  tab = open_tab("/")
+  choose(tab, "INK ITEM PONY")
+  tab.click("Notebook")
+  tab.click(css(".river"))
+  tab.click("Undo")
+  expect houses(tab) == "EXTRA INK ITEM -" and message(tab) == "KITE runs through INK ITEM."
+}
+
 fn won_street_2() -> BrowserTab {
   tab = open_tab("/")
   go_to_street(tab, 2)

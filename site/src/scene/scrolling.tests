@@ -49,6 +49,18 @@ test "the marked lot stays in view when the phone is turned upright" {
   expect comes_into_view(tab, "Lot 5: empty")
 }
 
+test "with no marked lot, a new width leaves the picture alone" {
+  set_time_limit(120s)
+  tab = open_phone()
+  choose(tab, "WOLF PONY INK")
+  for _ in 0..3 { touch(tab, on_picture, slide: [(-150, 0)]) }
+  expect comes_into_view(tab, css(".boat"))
+  left_edge = tab.bounding_box(css(".stage")).x
+  tab.resize(360, 844)
+  wait(1s)
+  expect tab.bounding_box(css(".stage")).x == left_edge
+}
+
 test "a swipe is left alone until a hint or a new width shows the whole marked lot" {
   set_time_limit(240s)
   var dice = random.new(u64(each(1..=3)))
