@@ -1,26 +1,17 @@
 // The game in progress, and the moves that change it.
-import storage
 import ./choice
 import ./dowsing { Hint, dowse }
 import ./history { History, Position }
 import ./levels
 import ./narration
-import ./notes { Notes, merge_notes }
-import ./progress { Progress, Standing, merge_progress }
+import ./progress { Standing }
 import ./puzzle { Row }
 import ./river { River }
-import ./salvage { read_notes, read_save }
-import ./saving { merging }
+import ./saves { saves }
 import ./street { Street }
 
-live progress_slot =
-  storage.slot("progress", Progress(), from_text: read_save, on.outside_change: catch_up())
-
-live notes_slot = storage.slot("notebooks", Notes(), from_text: read_notes)
-live saved = merging(@progress_slot, "progress", read_save, merge_progress, on.merge: catch_up())
-live saved_notes = merging(@notes_slot, "notebooks", read_notes, merge_notes)
-
-pub live progress = @saved.value
+live saved = saves(on.outside_change: catch_up())
+pub live progress = @saved.progress
 
 pub var number: levels.Number = @progress.current
 pub var street = @progress.street(@number)
@@ -36,10 +27,10 @@ pub live place = levels.place(@number)
 pub live river = River.under(@street)
 pub live standing = Standing.of(@street)
 pub live open_lot = @street.next_empty(@cursor)
-pub live notebook = @saved_notes.value.notebook(@number, @street.puzzle)
+pub live notebook = @saved.notes.notebook(@number, @street.puzzle)
 pub live can_undo = @history.can_undo()
 live position = Position { lots: @street.lots, cursor: @cursor, message: @message, hint: @hint }
-live is_noted = @saved_notes.value.has_noted(@number, @street)
+live is_noted = @saved.notes.has_noted(@number, @street)
 
 // Each move saves the whole street, so the one on the page must never fall behind the save.
 tested claim @street.lots == @progress.street(@number).lots
@@ -57,14 +48,14 @@ tested claim @is_noted
 task record_unsaved_win {
   run while Int(@standing) > Int(@progress.best(@number))
 
-  save(@number, @street, @standing)
+  @saved.record(@number, @street, @standing)
 }
 
 // A save from before there were notebooks has houses that no move has noted.
 task note_saved_houses {
   run while not @is_noted
 
-  note(@number, @street)
+  @saved.note(@number, @street)
 }
 
 pub fn choose_word(word: Str) {
@@ -91,12 +82,12 @@ pub fn choose_river(row: Row) {
   make_move(Street.built_as(@street.puzzle, row), 0, narration.opening)
 }
 
+// Opening a street isn't a move, and leaves nothing to undo.
 pub fn visit(next: levels.Number) {
-  @saved.read_again()
+  @saved.sync()
   @number = next
-  @street = @progress.street(next)
-  make_move(@street, 0, narration.opening)
   @history = History()
+  show_and_save(@progress.street(next), 0, narration.opening, none)
 }
 
 // The first call clears a lot and gives away its hidden word, and a second builds the house.
@@ -116,7 +107,7 @@ pub fn undo() {
 }
 
 // Takes up what other tabs have noted while this one was asleep.
-pub fn refresh_notebook() { @saved_notes.read_again() }
+pub fn refresh_notebook() { @saved.read_notes_again() }
 
 fn without_house(lot: Int) -> Street {
   var cleared = copy @street
@@ -135,10 +126,7 @@ fn make_move(take built: Street, lot: Int, news: Str, offered: Hint? = none) {
 // but it still saves whatever couldn't be saved before.
 fn was_out_of_date() -> Bool {
   seen = copy @street.lots
-  refresh_notebook()
-  @saved.read_again()
-  @saved_notes.retry()
-  @saved.retry()
+  @saved.sync()
   @street.lots != seen
 }
 
@@ -149,8 +137,8 @@ fn show_and_save(take built: Street, lot: Int, news: Str, offered: Hint?) {
   @hint = offered
 
   // The notes go first, so that a tab which hears of these houses has nothing to add.
-  if not @is_noted { note(@number, @street) }
-  save(@number, @street, @standing)
+  if not @is_noted { @saved.note(@number, @street) }
+  @saved.record(@number, @street, @standing)
 }
 
 // Takes up what another tab has built on this street.
@@ -163,12 +151,4 @@ fn catch_up() {
 
   // Going back from here would skip the other tab's move, and erase it.
   @history = History()
-}
-
-fn note(current: levels.Number, built: Street) {
-  @saved_notes.change(it => it.note(current, built))
-}
-
-fn save(current: levels.Number, built: Street, earned: Standing) {
-  @saved.change(it => it.record(current, built.lots, earned))
 }

@@ -3,6 +3,7 @@ import json
 import random
 import test_tabs { BrowserTab, css, open_tab }
 import ./helpers { choose, houses, message, open_save, street_with }
+import ./progress { Progress }
 
 with test_tabs
 

@@ -1,7 +1,6 @@
 // What's saved, and what comes back from an older or a damaged save.
 import test_tabs { css, open_tab }
 import ./helpers { choose, go_to_street, houses, open_save, save_of, saved_street, tally }
-import ./progress { Standing }
 
 with test_tabs
 

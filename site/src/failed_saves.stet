@@ -2,21 +2,21 @@
 import json { Json }
 import storage
 
+// Where a save is kept, and how it's read. `merge` is given this tab's value, the save that it was
+// made from, and the save that's there now.
+pub data SaveFormat<T> { key: Text, read: fn(Str) -> T?, merge: fn(T, T?, T) -> T }
+
 // What a tab couldn't save, and the save that it was made from, if there was one.
 data Unsaved<T> { ours: T, base: T? }
 
-// Wraps a slot, which after a failed save neither hears other tabs nor saves over them. `key` and
-// `from_text` are the slot's own. `merge` is given this tab's value, the save that it was made
-// from, and the save that's there now.
-pub helper merging<T: Json + Equal + Copy + Owned>(
+// Wraps a slot, which after a failed save neither hears other tabs nor saves over them.
+pub helper retrying<T: Json + Equal + Copy + Owned>(
   slot: storage.slot<T>,
-  key: Str,
-  from_text: fn(Str) -> T?,
-  merge: fn(T, T?, T) -> T,
+  format: SaveFormat<T>,
   on.merge,
 ) {
   var unsaved: Unsaved<T>? = none
-  live other_tabs = storage.watch(key, on.outside_change: merge_latest())
+  live other_tabs = storage.watch(format.key, on.outside_change: merge_latest())
 
   pub live value = if @unsaved is some(unsaved) { unsaved.ours } else { slot.value }
 
@@ -47,9 +47,9 @@ pub helper merging<T: Json + Equal + Copy + Owned>(
     Unsaved { ours, base } = @unsaved else return
     latest = stored() else return
     if base == latest { return }
-    @unsaved = Unsaved { ours: merge(ours, base, latest), base: latest }
+    @unsaved = Unsaved { ours: format.merge(ours, base, latest), base: latest }
     on.merge()
   }
 
-  fn stored() -> T? { from_text(try Storage.get(:local, key)) }
+  fn stored() -> T? { format.read(try Storage.get(:local, format.key)) }
 }
