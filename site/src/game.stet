@@ -61,33 +61,24 @@ task note_saved_houses {
 pub fn choose_word(word: Str) {
   var chosen = copy @street
   match choice.choose(edit chosen, word, @cursor, @hint) {
-    :built(lot) => make_move(chosen, lot, narration.built(chosen, lot))
-    :cleared(lot) => make_move(chosen, lot, narration.cleared(lot))
+    :built(lot) => make_move(after_building(chosen, lot))
+    :cleared(lot) => make_move(after_clearing(chosen, lot))
     :crowded => @message = narration.crowded
   }
 }
 
-// Clears a lot, and makes it the one that's built on next.
-pub fn choose_lot(lot: Int) { make_move(without_house(lot), lot, narration.cleared(lot)) }
+pub fn choose_lot(lot: Int) { make_move(after_clearing(without_house(lot), lot)) }
 
 pub fn build(word: Str, lot: Int) {
   var built = copy @street
   built.build(word, lot)
-  make_move(built, lot, narration.built(built, lot))
+  make_move(after_building(built, lot))
 }
 
-pub fn start_over() { make_move(Street(@street.puzzle), 0, narration.opening) }
+pub fn start_over() { make_move(starting_with(Street(@street.puzzle))) }
 
 pub fn choose_river(row: Row) {
-  make_move(Street.built_as(@street.puzzle, row), 0, narration.opening)
-}
-
-// Opening a street isn't a move, and leaves nothing to undo.
-pub fn visit(next: levels.Number) {
-  @saved.sync()
-  @number = next
-  @history = History()
-  show_and_save(@progress.street(next), 0, narration.opening, none)
+  make_move(starting_with(Street.built_as(@street.puzzle, row)))
 }
 
 // The first call clears a lot and gives away its hidden word, and a second builds the house.
@@ -95,19 +86,40 @@ pub fn ask_for_help() {
   if @hint is some(given) {
     choose_word(given.house)
   } else if dowse(@street) is some(found) {
-    make_move(without_house(found.lot), found.lot, narration.dowsed(found), offered: found)
+    cleared = after_clearing(without_house(found.lot), found.lot)
+    make_move(Position { ..cleared, message: narration.dowsed(found), hint: found })
   }
 }
 
 pub fn undo() {
-  if was_out_of_date() { return }
-  earlier = @history.undo() else return
-  restored = Street.restored(@street.puzzle, earlier.lots)
-  show_and_save(restored, earlier.cursor, earlier.message, earlier.hint)
+  if sync() == :street_changed { return }
+  show_and_save(@history.undo() else return)
+}
+
+// Opening a street isn't a move, and leaves nothing to undo.
+pub fn visit(next: levels.Number) {
+  @saved.sync()
+  @number = next
+  @street = @progress.street(next)
+  @history = History()
+  show_and_save(starting_with(@street))
 }
 
 // Takes up what other tabs have noted while this one was asleep.
 pub fn refresh_notebook() { @saved.read_notes_again() }
+
+fn starting_with(houses: Street) -> Position {
+  Position { lots: houses.lots, cursor: 0, message: narration.opening, hint: none }
+}
+
+fn after_building(built: Street, lot: Int) -> Position {
+  Position { lots: built.lots, cursor: lot, message: narration.built(built, lot), hint: none }
+}
+
+// The lot that's cleared is the one that's built on next.
+fn after_clearing(cleared: Street, lot: Int) -> Position {
+  Position { lots: cleared.lots, cursor: lot, message: narration.cleared(lot), hint: none }
+}
 
 fn without_house(lot: Int) -> Street {
   var cleared = copy @street
@@ -115,30 +127,32 @@ fn without_house(lot: Int) -> Street {
   cleared
 }
 
-fn make_move(take built: Street, lot: Int, news: Str, offered: Hint? = none) {
-  if was_out_of_date() { return }
+fn make_move(after: Position) {
+  if sync() == :street_changed { return }
   before = copy @position
-  show_and_save(built, lot, news, offered)
+  show_and_save(after)
   @history.record(before, @position)
 }
 
-// A tab that was asleep may have missed a save. A move on a street that's out of date is dropped,
-// but it still saves whatever couldn't be saved before.
-fn was_out_of_date() -> Bool {
-  seen = copy @street.lots
-  @saved.sync()
-  @street.lots != seen
-}
-
-fn show_and_save(take built: Street, lot: Int, news: Str, offered: Hint?) {
-  @street = built
-  @cursor = lot
-  @message = news
-  @hint = offered
+fn show_and_save(shown: Position) {
+  @street = Street.restored(@street.puzzle, shown.lots)
+  @cursor = shown.cursor
+  @message = shown.message
+  @hint = shown.hint
 
   // The notes go first, so that a tab which hears of these houses has nothing to add.
   if not @is_noted { @saved.note(@number, @street) }
   @saved.record(@number, @street, @standing)
+}
+
+type Synced = street_unchanged | street_changed
+
+// Brings a tab that was asleep up to date. If that changes the street, the player chose their move
+// by houses that are no longer there, so it's dropped.
+fn sync() -> Synced {
+  seen = copy @street.lots
+  @saved.sync()
+  if @street.lots == seen { :street_unchanged } else { :street_changed }
 }
 
 // Takes up what another tab has built on this street.

@@ -1,7 +1,7 @@
 // The moves that Undo can take back.
 import ./dowsing { Hint }
 
-// All that Undo puts back.
+// All that a move changes, and that Undo puts back.
 pub data Position { lots: List<Text?>, cursor: Int, message: Text, hint: Hint? }
 
 // The position just before each move, with the latest last.
