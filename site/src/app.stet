@@ -1,12 +1,12 @@
 import icons { Icon }
 import widgets/shortcuts
 import ./atlas { Atlas }
-import ./clicks
 import ./crane
 import ./ending { Ending }
 import ./game
 import ./help { Help }
 import ./notebook_sheet { NotebookSheet }
+import ./presses
 import ./scene/scene { Scene }
 import ./tools { Tools }
 import ./tray { Tray }
@@ -20,8 +20,8 @@ view Page() {
         game.undo()
       }
     }
-    on.mount={clicks.listen()}
-    on.keydown.escape={crane.cancel()}
+    on.mount={presses.listen()}
+    on.keydown.escape={presses.cancel()}
     on.touchmove={if crane.load is not none { event.prevent_default() }}
   >
     <Header/>

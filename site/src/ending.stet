@@ -1,8 +1,8 @@
 import icons { Icon }
-import ./clicks { is_single }
 import ./game
 import ./levels
 import ./narration
+import ./presses { is_single }
 
 // Takes the tray's place once the river reaches the harbor.
 pub view Ending() {

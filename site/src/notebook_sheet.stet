@@ -1,9 +1,9 @@
 // The notebook of the street that's being played.
 import icons { Icon }
-import ./clicks { is_single }
 import ./game
 import ./narration
 import ./pairs { Pair, credits, joins_of }
+import ./presses { is_single }
 import ./puzzle { depth }
 import ./sheet { Sheet }
 

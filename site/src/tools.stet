@@ -2,9 +2,9 @@
 // the next press in its spot has to undo all the same, so the row is no part of either.
 import browser
 import icons { Icon }
-import ./clicks { is_single }
 import ./game
 import ./levels
+import ./presses { is_single }
 
 action undo() {
   restart if running

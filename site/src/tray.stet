@@ -1,8 +1,7 @@
 import icons { Icon }
-import ./clicks { is_single }
-import ./crane
 import ./game
 import ./marks
+import ./presses { is_single }
 
 // A word keeps its place in the tray when it's built, so that the others don't jump about.
 pub view Tray() {
@@ -18,7 +17,7 @@ pub view Tray() {
         class="tile plain"
         aria-label={mark.map(it => "{shown}, {it.name}")}
         aria-pressed={game.street.lot_of(word) is not none}
-        on.pointerdown={crane.press(word, event)}
+        on.pointerdown={presses.begin_on_word(word, event)}
         on.click={if is_single(event) { game.choose_word(word) }}
       >
         <span class="word">{shown}</span>

@@ -1,9 +1,9 @@
 // The street in cross-section, with a button laid over each lot.
 import browser
-import ../clicks { is_single }
 import ../crane
 import ../game
 import ../narration
+import ../presses { is_single }
 import ./house { EmptyLot, House }
 import ./landscape { Harbor, Landscape, Spring }
 import ./plan { Plan, height, sky_height }
@@ -98,7 +98,7 @@ view LotButton(lot: Int, house: Text?) {
     aria-label="Lot {lot + 1}: {house?.upper_ascii() else "empty"}"
     aria-current={game.open_lot == lot}
     class.target={crane.target == lot}
-    on.pointerdown={if house is some(word) { crane.press(word, event) }}
+    on.pointerdown={if house is some(word) { presses.begin_on_word(word, event) }}
     on.click={if is_single(event) { game.choose_lot(lot) }}
   ></button>
 }
