@@ -31,6 +31,8 @@ pub view Atlas(on.close) {
   </Sheet>
 }
 
+// This needn't be a OnceButton. Its first click closes the sheet, so it never gets a second. Stet
+// drops the rest of a double click that opened the sheet, so that can't choose an entry either.
 view Entry(number: Number, children: view(), on.close) {
   best = game.progress.best(number)
 

@@ -2,7 +2,7 @@ import icons { Icon }
 import ./game
 import ./levels
 import ./narration
-import ./presses { is_single }
+import ./once_button { OnceButton }
 
 // Takes the tray's place once the river reaches the harbor.
 pub view Ending() {
@@ -30,9 +30,9 @@ pub view Ending() {
     <div class="row">
       <p class="found">{narration.rivers_found(game.notebook)}</p>
       if following is some(next) {
-        <button class="primary" autofocus on.click={if is_single(event) { game.visit(next) }}>
+        <OnceButton class="primary" autofocus on.choose={game.visit(next)}>
           "Next street" <Icon name={icons.arrow_right}/>
-        </button>
+        </OnceButton>
       }
     </div>
   </section>

@@ -2,8 +2,8 @@
 import icons { Icon }
 import ./game
 import ./narration
+import ./once_button { OnceButton }
 import ./pairs { Pair, credits, joins_of }
-import ./presses { is_single }
 import ./puzzle { depth }
 import ./sheet { Sheet }
 
@@ -27,18 +27,16 @@ view Rivers(on.choose) {
       <ul>
         for row in game.notebook.rivers key row.join(" ") {
           <li>
-            <button
+            <OnceButton
               class="river plain"
-              on.click={
-                if is_single(event) {
-                  game.choose_river(row)
-                  on.choose()
-                }
+              on.choose={
+                game.choose_river(row)
+                on.choose()
               }
             >
               <b>{row.join(" ").upper_ascii()}</b>
               <i>" {depth(row, game.street.puzzle.demands)} letters deep"</i>
-            </button>
+            </OnceButton>
           </li>
         }
       </ul>

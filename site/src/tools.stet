@@ -4,7 +4,7 @@ import browser
 import icons { Icon }
 import ./game
 import ./levels
-import ./presses { is_single }
+import ./once_button { OnceButton }
 
 action undo() {
   restart if running
@@ -19,18 +19,19 @@ action undo() {
 pub view Tools() {
   <div class="tools">
     if game.standing == :buried {
-      <button class="ghost dowse" on.click={if is_single(event) { game.ask_for_help() }}>
+      <OnceButton class="ghost dowse" on.choose={game.ask_for_help()}>
         <Icon name={icons.wand_sparkles}/>
         if game.hint is none { "Dowse for a hint" } else { "Build it for me" }
-      </button>
+      </OnceButton>
     }
+    // Every press of Undo counts, even the second of a double click.
     <button id="undo" class="ghost" disabled={not game.can_undo} on.click={undo()}>
       <Icon name={icons.undo_2}/>"Undo"
     </button>
-    <button
+    <OnceButton
       class="ghost restart"
       autofocus={game.standing != :buried and game.number == levels.count}
-      on.click={if is_single(event) { game.start_over() }}
+      on.choose={game.start_over()}
     >
       <Icon name={icons.rotate_ccw}/>
       match game.standing {
@@ -38,6 +39,6 @@ pub view Tools() {
         :flowing => "Dig deeper"
         :deepest => "Build it again"
       }
-    </button>
+    </OnceButton>
   </div>
 }

@@ -1,7 +1,8 @@
 import icons { Icon }
 import ./game
 import ./marks
-import ./presses { is_single }
+import ./once_button { OnceButton }
+import ./presses
 
 // A word keeps its place in the tray when it's built, so that the others don't jump about.
 pub view Tray() {
@@ -13,12 +14,12 @@ pub view Tray() {
       } else {
         none
       }
-      <button
+      <OnceButton
         class="tile plain"
         aria-label={mark.map(it => "{shown}, {it.name}")}
         aria-pressed={game.street.lot_of(word) is not none}
         on.pointerdown={presses.begin_on_word(word, event)}
-        on.click={if is_single(event) { game.choose_word(word) }}
+        on.choose={game.choose_word(word)}
       >
         <span class="word">{shown}</span>
         if mark is some(known) {
@@ -26,7 +27,7 @@ pub view Tray() {
             <Icon name={if known == :dry { icons.x } else { icons.droplet }}/>{known.name}
           </span>
         }
-      </button>
+      </OnceButton>
     }
   </div>
 }

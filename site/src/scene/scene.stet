@@ -3,7 +3,8 @@ import browser
 import ../crane
 import ../game
 import ../narration
-import ../presses { is_single }
+import ../once_button { OnceButton }
+import ../presses
 import ./house { EmptyLot, House }
 import ./landscape { Harbor, Landscape, Spring }
 import ./plan { Plan, height, sky_height }
@@ -90,7 +91,7 @@ view Houses() {
 }
 
 view LotButton(lot: Int, house: Text?) {
-  <button
+  <OnceButton
     id="lot-{lot}"
     class="lot plain"
     style.--left={@plan.edges[lot]}
@@ -99,6 +100,6 @@ view LotButton(lot: Int, house: Text?) {
     aria-current={game.open_lot == lot}
     class.target={crane.target == lot}
     on.pointerdown={if house is some(word) { presses.begin_on_word(word, event) }}
-    on.click={if is_single(event) { game.choose_lot(lot) }}
-  ></button>
+    on.choose={game.choose_lot(lot)}
+  />
 }
