@@ -36,7 +36,7 @@ var is_spent = false
 // has rested.
 var holding: Press? = none
 
-live drag = dragging.drag<Press>(
+pub live drag = dragging.drag<Press>(
   on.lift: take_hold(value),
   on.follow: follow(),
   on.drop: drop(),
@@ -113,24 +113,6 @@ pub fn begin_on_word(word: Str, event: PointerEvent) {
   down = browser.event_of(event.handle)?.as<browser.PointerEvent>() else return
   press = Press.of(down) else return
   @drag.begin(Press { ..press, word: Text(word) }, event.handle)
-
-  // The picture may still be gliding after the last move, and mustn't go on under a finger.
-  if not press.is_mouse and press.button.closest("#scene") is some(scene) {
-    scene.scroll_to(left: scene.scroll_left, behavior: :instant)
-  }
-}
-
-task scroll_at_edges {
-  run while @is_dragging
-
-  scene = document.element("div#scene")
-  var last_frame = await Window.next_frame()
-  loop {
-    now = await Window.next_frame()
-    @drag.scroll_near_edges(scene, now - last_frame)
-    last_frame = now
-    crane.aim()
-  }
 }
 
 fn take_hold(press: Press) {

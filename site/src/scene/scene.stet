@@ -8,47 +8,16 @@ import ../presses
 import ./house { EmptyLot, House }
 import ./landscape { Harbor, Landscape, Spring }
 import ./plan { Plan, height, sky_height }
+import ./scrolling { scrolling }
 import ./strip { Strip }
 import ./underground { Underground }
 
 live plan = Plan.of(game.street)
 
-// The player is working at the wall before the open lot, or else wherever the river stops.
-live worksite = @plan.edges[game.open_lot else (game.river.reach() + 1)]
-
 pub view Scene() {
-  var is_too_wide = false
-  var window_width = 0.0
+  live frame = scrolling(@plan)
 
-  fn watch_width(frame: HTMLElement) {
-    ResizeObserver(_ => {
-      @is_too_wide = frame.scroll_width > frame.client_width
-      @window_width = window.inner_width
-    }).observe(frame)
-  }
-
-  task follow_worksite {
-    restart on @worksite
-
-    await show_worksite()
-  }
-
-  // A swipe or a new width can hide the marked lot, though it hasn't moved along the street.
-  task find_marked_lot {
-    restart on game.hint, @window_width
-
-    if game.open_lot is not none { await show_worksite() }
-  }
-
-  // On a narrow screen, only part of the street shows.
-  fn show_worksite() {
-    await next_draw()
-    frame = document.element("div#scene")
-    x = F64(frame.scroll_width) * F64(@worksite) / F64(@plan.width)
-    frame.scroll_left = x - F64(frame.client_width) / 2.0
-  }
-
-  <div id="scene" class="scene" on.mount={watch_width(element)}>
+  <div id="scene" class="scene" on.mount={@frame.watch_width(element)}>
     <div class="sky">
       <div class="stage" style.--width={@plan.width} style.--height={height}>
         <svg viewBox="0 {-sky_height} {@plan.width} {height}" aria-hidden="true">
@@ -74,7 +43,7 @@ pub view Scene() {
       </div>
     </div>
   </div>
-  if @is_too_wide { <Strip/> }
+  if @frame.is_too_wide { <Strip/> }
 }
 
 view Houses() {
@@ -99,7 +68,12 @@ view LotButton(lot: Int, house: Text?) {
     aria-label="Lot {lot + 1}: {house?.upper_ascii() else "empty"}"
     aria-current={game.open_lot == lot}
     class.target={crane.target == lot}
-    on.pointerdown={if house is some(word) { presses.begin_on_word(word, event) }}
+    on.pointerdown={
+      if house is some(word) {
+        presses.begin_on_word(word, event)
+        scrolling.stop_under_finger(event)
+      }
+    }
     on.choose={game.choose_lot(lot)}
   />
 }
