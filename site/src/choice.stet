@@ -5,8 +5,8 @@ import ./street { Street }
 pub type Outcome = built(lot: Int) | cleared(lot: Int) | crowded
 
 // While a hint shows, any word goes to its lot. Otherwise a word that's built already comes down,
-// and any other goes on the first empty lot from `cursor` on.
-pub fn choose(edit street: Street, word: Text, cursor: Int, hint: Hint?) -> Outcome {
+// and any other goes on the first empty lot from `marked_from` on.
+pub fn choose(edit street: Street, word: Text, marked_from: Int, hint: Hint?) -> Outcome {
   require street.puzzle.tray.has(word)
 
   // Dowsing clears the hint's lot.
@@ -18,7 +18,7 @@ pub fn choose(edit street: Street, word: Text, cursor: Int, hint: Hint?) -> Outc
     result == :built(given.lot)
   } else if old street.lot_of(word) is some(lot) {
     result == :cleared(lot)
-  } else if old street.next_empty(cursor) is some(lot) {
+  } else if old street.next_empty(marked_from) is some(lot) {
     result == :built(lot)
   } else {
     result == :crowded
@@ -41,7 +41,7 @@ pub fn choose(edit street: Street, word: Text, cursor: Int, hint: Hint?) -> Outc
     return :cleared(lot)
   }
 
-  lot = hint?.lot else street.next_empty(cursor) else return :crowded
+  lot = hint?.lot else street.next_empty(marked_from) else return :crowded
   street.build(word, lot)
   :built(lot)
 }

@@ -18,18 +18,25 @@ pub var street = @progress.street(@number)
 pub var message: Text = narration.opening
 pub var hint: Hint? = none
 
-// The next word goes on the first empty lot from here on.
-var cursor = 0
+// The marked lot, where the next word goes, is the first empty one from here on.
+var marked_from = 0
 
 var history = History()
 
 pub live place = levels.place(@number)
 pub live river = River.under(@street)
 pub live standing = Standing.of(@street)
-pub live open_lot = @street.next_empty(@cursor)
+pub live marked_lot = @street.next_empty(@marked_from)
 pub live notebook = @saved.notes.notebook(@number, @street.puzzle)
 pub live can_undo = @history.can_undo()
-live position = Position { lots: @street.lots, cursor: @cursor, message: @message, hint: @hint }
+
+live position = Position {
+  lots: @street.lots,
+  marked_from: @marked_from,
+  message: @message,
+  hint: @hint,
+}
+
 live is_noted = @saved.notes.has_noted(@number, @street)
 
 // Each move saves the whole street, so the one on the page must never fall behind the save.
@@ -39,7 +46,7 @@ tested claim @street.lots == @progress.street(@number).lots
 tested claim Int(@progress.best(@number)) >= Int(@standing)
 
 // A hint's lot is empty and marked for as long as the hint shows.
-tested claim if @hint is some(given) { @open_lot == given.lot }
+tested claim if @hint is some(given) { @marked_lot == given.lot }
 
 // Each pair or river that the page shows is in the notebook, however it came to be there.
 tested claim @is_noted
@@ -60,7 +67,7 @@ task note_saved_houses {
 
 pub fn choose_word(word: Str) {
   var chosen = copy @street
-  match choice.choose(edit chosen, word, @cursor, @hint) {
+  match choice.choose(edit chosen, word, @marked_from, @hint) {
     :built(lot) => make_move(after_building(chosen, lot))
     :cleared(lot) => make_move(after_clearing(chosen, lot))
     :crowded => @message = narration.crowded
@@ -109,16 +116,16 @@ pub fn visit(next: levels.Number) {
 pub fn refresh_notebook() { @saved.read_notes_again() }
 
 fn starting_with(houses: Street) -> Position {
-  Position { lots: houses.lots, cursor: 0, message: narration.opening, hint: none }
+  Position { lots: houses.lots, marked_from: 0, message: narration.opening, hint: none }
 }
 
 fn after_building(built: Street, lot: Int) -> Position {
-  Position { lots: built.lots, cursor: lot, message: narration.built(built, lot), hint: none }
+  Position { lots: built.lots, marked_from: lot, message: narration.built(built, lot), hint: none }
 }
 
 // The lot that's cleared is the one that's built on next.
 fn after_clearing(cleared: Street, lot: Int) -> Position {
-  Position { lots: cleared.lots, cursor: lot, message: narration.cleared(lot), hint: none }
+  Position { lots: cleared.lots, marked_from: lot, message: narration.cleared(lot), hint: none }
 }
 
 fn without_house(lot: Int) -> Street {
@@ -136,7 +143,7 @@ fn make_move(after: Position) {
 
 fn show_and_save(shown: Position) {
   @street = Street.restored(@street.puzzle, shown.lots)
-  @cursor = shown.cursor
+  @marked_from = shown.marked_from
   @message = shown.message
   @hint = shown.hint
 

@@ -2,7 +2,7 @@
 import ./dowsing { Hint }
 
 // All that a move changes, and that Undo puts back.
-pub data Position { lots: List<Text?>, cursor: Int, message: Text, hint: Hint? }
+pub data Position { lots: List<Text?>, marked_from: Int, message: Text, hint: Hint? }
 
 // The position just before each move, with the latest last.
 pub type History { pub readonly earlier: List<Position> = [] }

@@ -1,10 +1,10 @@
 fn with_house(word: Str) -> Position {
-  Position { lots: [some(Text(word)), none], cursor: 1, message: "Built {word}.", hint: none }
+  Position { lots: [some(Text(word)), none], marked_from: 1, message: "Built {word}.", hint: none }
 }
 
 test "marking another lot isn't a move, but getting or ending a hint is" {
   start = with_house("extra")
-  marked = Position { ..start, cursor: 0, message: "Marked." }
+  marked = Position { ..start, marked_from: 0, message: "Marked." }
   hinted = Position { ..marked, hint: Hint { lot: 1, house: "ink", cellar: 0, hidden: "rain" } }
   var history = History()
   history.record(start, marked)

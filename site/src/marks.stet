@@ -4,12 +4,13 @@ import ./river { River }
 import ./street { Street }
 import ./wall { hidden_word }
 
-pub type Mark = dry | floods
+// The tag on a word in the tray.
+pub type WordMark = dry | floods
 
 // What's known of one of the two walls that a new house would have.
 type Side = no_neighbor | untried | dry | floods
 
-pub fn mark(street: Street, noted: [Pair], word: Text, lot: Int) -> Mark? {
+pub fn word_mark(street: Street, noted: [Pair], word: Text, lot: Int) -> WordMark? {
   require 0 <= lot < street.lots.size
 
   if street.lot_of(word) is not none { return none }
@@ -18,7 +19,7 @@ pub fn mark(street: Street, noted: [Pair], word: Text, lot: Int) -> Mark? {
   mark_for(left, right)
 }
 
-table mark_for(left: Side, right: Side) -> Mark? {
+table mark_for(left: Side, right: Side) -> WordMark? {
   :dry         | _                       => :dry
   _            | :dry                    => :dry
   :floods      | :floods or :no_neighbor => :floods
@@ -49,12 +50,12 @@ pub proof fn marks_foretell_the_river(
   require every other in 0..was.lots.size { other == lot or built.lots[other] == was.lots[other] }
   require river == River.under(built)
 
-  claim (mark(was, noted, word, lot) == :dry) == (any cellar in lot - 1..=lot {
+  claim (word_mark(was, noted, word, lot) == :dry) == (any cellar in lot - 1..=lot {
     pair_over(built, cellar) is some(pair) and noted.has(pair) and river.in_cellar(cellar) == :dry
   })
 
   spec has_neighbor = pair_over(built, lot - 1) is not none or pair_over(built, lot) is not none
-  claim (mark(was, noted, word, lot) == :floods)
+  claim (word_mark(was, noted, word, lot) == :floods)
     == (has_neighbor and every cellar in lot - 1..=lot {
       if pair_over(built, cellar) is some(pair) {
         noted.has(pair) and river.in_cellar(cellar) != :dry
@@ -80,7 +81,7 @@ pub proof fn marks_give_nothing_away(
     }
   }
 
-  claim mark(one, noted, word, lot) == mark(other, noted, word, lot)
+  claim word_mark(one, noted, word, lot) == word_mark(other, noted, word, lot)
 }
 
 spec fn pair_over(street: Street, cellar: Int) -> Pair? {

@@ -14,7 +14,7 @@ test "a mark goes by the noted pairs on both sides of the lot" {
     ("extra - - -", "insect", 2, "extra insect", "none"),
     ("extra - - insect", "insect", 1, "extra insect", "none"),
   )
-  expect (mark(street_of(standing), pair_list(noted), word, lot)?.name else "none") == shown
+  expect (word_mark(street_of(standing), pair_list(noted), word, lot)?.name else "none") == shown
 }
 
 // Reads the marked words as a screen reader would, and checks that each is written the same way.

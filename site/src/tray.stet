@@ -9,8 +9,8 @@ pub view Tray() {
   <div class="tray" role="group" aria-label="Tray of words">
     for word in game.street.puzzle.tray {
       shown = word.upper_ascii()
-      mark = if game.open_lot is some(lot) {
-        marks.mark(game.street, game.notebook.pairs, word, lot)
+      mark = if game.marked_lot is some(lot) {
+        marks.word_mark(game.street, game.notebook.pairs, word, lot)
       } else {
         none
       }

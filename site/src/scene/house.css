@@ -45,5 +45,5 @@
   stroke-linecap: round;
 }
 
-.empty-lot.open path { fill: rgb(255 221 138 / 0.18); stroke: var(--lamp); stroke-width: 2.5; }
-.empty-lot.open .plus { stroke-dasharray: none; stroke-width: 4; }
+.empty-lot.marked path { fill: rgb(255 221 138 / 0.18); stroke: var(--lamp); stroke-width: 2.5; }
+.empty-lot.marked .plus { stroke-dasharray: none; stroke-width: 4; }

@@ -69,11 +69,11 @@ view Windows(letter: Char, floors: Int, is_lit: Bool) {
   <text class="letter" class.lit={is_lit} x="14" y="-24">"{letter}"</text>
 }
 
-pub view EmptyLot(width: Int, is_open: Bool) {
+pub view EmptyLot(width: Int, is_marked: Bool) {
   half = width / 2
 
-  <g class="empty-lot" class.open={is_open}>
+  <g class="empty-lot" class.marked={is_marked}>
     <path d="M7 0 V-92 L{half} -128 L{width - 7} -92 V0"/>
-    if is_open { <path class="plus" d="M{half - 11} -56 h22 m-11 -11 v22"/> }
+    if is_marked { <path class="plus" d="M{half - 11} -56 h22 m-11 -11 v22"/> }
   </g>
 }

@@ -53,7 +53,7 @@ view Houses() {
         lit = List.filled_by(word.size, letter => game.river.lights(lot, letter, word.size))
         <House key={word} word={word} lot={lot} lit={lit}/>
       } else {
-        <EmptyLot width={@plan.lot_width(lot)} is_open={game.open_lot == lot}/>
+        <EmptyLot width={@plan.lot_width(lot)} is_marked={game.marked_lot == lot}/>
       }
     </g>
   }
@@ -66,7 +66,7 @@ view LotButton(lot: Int, house: Text?) {
     style.--left={@plan.edges[lot]}
     style.--span={@plan.lot_width(lot)}
     aria-label="Lot {lot + 1}: {house?.upper_ascii() else "empty"}"
-    aria-current={game.open_lot == lot}
+    aria-current={game.marked_lot == lot}
     class.target={crane.target == lot}
     on.pointerdown={
       if house is some(word) {

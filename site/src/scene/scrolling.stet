@@ -12,7 +12,7 @@ pub helper scrolling(plan: Plan) {
   var window_width = 0.0
 
   // The player is working at the wall before the marked lot, or else wherever the river stops.
-  live worksite = plan.edges[game.open_lot else (game.river.reach() + 1)]
+  live worksite = plan.edges[game.marked_lot else (game.river.reach() + 1)]
 
   task follow_worksite {
     restart on @worksite
@@ -24,7 +24,7 @@ pub helper scrolling(plan: Plan) {
   task find_marked_lot {
     restart on game.hint, @window_width
 
-    if game.open_lot is not none { await show_worksite() }
+    if game.marked_lot is not none { await show_worksite() }
   }
 
   pub fn watch_width(frame: HTMLElement) {

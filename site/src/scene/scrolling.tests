@@ -15,7 +15,7 @@ fn comes_into_view(tab: BrowserTab, target: Str, width: Int = phone_width) -> Bo
   })
 }
 
-test "on a phone, the street scrolls to the open lot, and at last to the harbor" {
+test "on a phone, the street scrolls to the marked lot, and at last to the harbor" {
   tab = open_tab("/")
   tab.set_reduced_motion(true)
   tab.resize(phone_width, 760)

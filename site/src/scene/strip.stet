@@ -12,8 +12,8 @@ pub view Strip() {
           if water != :dry { <Icon name={icons.droplet}/> }
         </span>
       }
-      <span class="plot" class.built={house is not none} class.marked={game.open_lot == lot}>
-        if house is some(word) { {word.upper_ascii()} } else if game.open_lot == lot { "+" }
+      <span class="plot" class.built={house is not none} class.marked={game.marked_lot == lot}>
+        if house is some(word) { {word.upper_ascii()} } else if game.marked_lot == lot { "+" }
       </span>
     }
   </div>
