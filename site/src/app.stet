@@ -1,12 +1,12 @@
 import icons { Icon }
 import widgets/shortcuts
-import ./atlas { Atlas }
 import ./crane
 import ./ending { Ending }
 import ./game
 import ./help { Help }
 import ./notebook_sheet { NotebookSheet }
 import ./presses
+import ./rivers_sheet { RiversSheet }
 import ./scene/scene { Scene }
 import ./tools { Tools }
 import ./tray { Tray }
@@ -41,7 +41,7 @@ view Page() {
 
 view Header() {
   var is_notebook_open = false
-  var is_atlas_open = false
+  var is_rivers_open = false
   var is_help_open = false
 
   <header>
@@ -60,7 +60,7 @@ view Header() {
       >
         <Icon name={icons.notebook_pen}/><span class="wide-only">"Notebook"</span>
       </button>
-      <button class="ghost" aria-label="Rivers" on.click={@is_atlas_open = true}>
+      <button class="ghost" aria-label="Rivers" on.click={@is_rivers_open = true}>
         <Icon name={icons.map}/><span class="wide-only">"Rivers"</span>
       </button>
       <button class="ghost" aria-label="How to play" on.click={@is_help_open = true}>
@@ -70,5 +70,5 @@ view Header() {
   </header>
   if @is_notebook_open { <NotebookSheet on.close={@is_notebook_open = false}/> }
   if @is_help_open { <Help on.close={@is_help_open = false}/> }
-  if @is_atlas_open { <Atlas on.close={@is_atlas_open = false}/> }
+  if @is_rivers_open { <RiversSheet on.close={@is_rivers_open = false}/> }
 }

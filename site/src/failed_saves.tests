@@ -124,9 +124,9 @@ data Work { houses: Map<Int, Text> = Map(), earned: Set<Text> = Set() }
 data Player { tab: BrowserTab, street: Number = 1, unsaved: Work = Work {} }
 
 fn Player.note_what_shows(edit self) {
-  standing = houses(@tab)
-  @unsaved.houses[@street] = standing
-  words = standing.words().list()
+  built = houses(@tab)
+  @unsaved.houses[@street] = built
+  words = built.words().list()
   for at in 1..words.size {
     if words[at - 1] != "-" and words[at] != "-" {
       @unsaved.earned.add("{@street} pair {words[at - 1]} {words[at]}")
@@ -134,7 +134,7 @@ fn Player.note_what_shows(edit self) {
   }
 
   for depth in @tab.texts(css(".depth")) {
-    @unsaved.earned.extend(["{@street} win", "{@street} river {standing}"])
+    @unsaved.earned.extend(["{@street} win", "{@street} river {built}"])
     if depth.ends_with("None in this tray is deeper.") { @unsaved.earned.add("{@street} star") }
   }
 }

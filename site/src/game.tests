@@ -114,7 +114,7 @@ test "on a jumbled street, choosing a hint's word does just what the button does
   var lots = puzzle.solutions[0].map(word => some(word))
   dice.shuffle(edit lots)
   var save = Progress()
-  save.record(drawn, lots, :buried)
+  save.record_current_street(drawn, lots, :buried)
   given = dowse(save.street(drawn)) else panic("the shuffle broke the river")
 
   var results = List<(Text, Text, Text?)>()

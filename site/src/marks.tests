@@ -2,7 +2,7 @@ import test_tabs { BrowserTab, css, open_tab }
 import ./helpers { choose, houses, pair_list, street_of }
 
 test "a mark goes by the noted pairs on both sides of the lot" {
-  (standing, word, lot, noted, shown) = each(
+  (built, word, lot, noted, shown) = each(
     ("extra - rope -", "insect", 1, "extra insect, insect rope", "floods"),
     ("extra - rope -", "insect", 1, "extra insect", "none"),
     ("extra - rope -", "insect", 1, "insect extra, insect rope", "none"),
@@ -14,7 +14,7 @@ test "a mark goes by the noted pairs on both sides of the lot" {
     ("extra - - -", "insect", 2, "extra insect", "none"),
     ("extra - - insect", "insect", 1, "extra insect", "none"),
   )
-  expect (word_mark(street_of(standing), pair_list(noted), word, lot)?.name else "none") == shown
+  expect (word_mark(street_of(built), pair_list(noted), word, lot)?.name else "none") == shown
 }
 
 // Reads the marked words as a screen reader would, and checks that each is written the same way.

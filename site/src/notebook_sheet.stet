@@ -11,14 +11,14 @@ pub view NotebookSheet(on.close) {
   <Sheet title="Notebook" on.close={on.close()}>
     <div class="leaf">
       <p class="place">"{game.place.river}, street {game.number}"</p>
-      <Rivers on.choose={on.close()}/>
+      <FoundRivers on.choose={on.close()}/>
       <Joins/>
       <DeadEnds/>
     </div>
   </Sheet>
 }
 
-view Rivers(on.choose) {
+view FoundRivers(on.choose) {
   <section>
     <h3><Icon name={icons.sailboat}/>{narration.rivers_found(game.notebook)}</h3>
     if game.notebook.rivers.is_empty() {

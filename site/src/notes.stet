@@ -26,7 +26,7 @@ pub fn Notes.new(pairs: [PairEntry] = [], rivers: [RiverEntry] = []) -> Notes {
   Notes { pairs: Set.of(pairs), rivers: Set.of(rivers) }
 }
 
-// Adds what's standing on a street, and nothing else.
+// Adds what's built on a street, and nothing else.
 pub fn Notes.note(edit self, number: Int, street: Street) {
   claim every entry: PairEntry {
     @pairs.has(entry)
@@ -38,8 +38,8 @@ pub fn Notes.note(edit self, number: Int, street: Street) {
       == ((old @rivers).has(entry) or (entry.street == number and completes(entry.river, street)))
   }
 
-  @pairs.extend(standing_pairs(street).map(pair => PairEntry { street: number, pair }))
-  if standing_river(street) is some(river) { @rivers.add(RiverEntry { street: number, river }) }
+  @pairs.extend(built_pairs(street).map(pair => PairEntry { street: number, pair }))
+  if built_river(street) is some(river) { @rivers.add(RiverEntry { street: number, river }) }
 }
 
 pub fn Notes.has_noted(self, number: Int, street: Street) -> Bool {
@@ -51,12 +51,11 @@ pub fn Notes.has_noted(self, number: Int, street: Street) -> Bool {
         if completes(river, street) { @rivers.has(RiverEntry { street: number, river }) }
       }))
 
-  if standing_river(street) is some(river)
-      and not @rivers.has(RiverEntry { street: number, river }) {
+  if built_river(street) is some(river) and not @rivers.has(RiverEntry { street: number, river }) {
     return false
   }
 
-  standing_pairs(street).all(pair => @pairs.has(PairEntry { street: number, pair }))
+  built_pairs(street).all(pair => @pairs.has(PairEntry { street: number, pair }))
 }
 
 pub fn Notes.notebook(self, number: Int, puzzle: Puzzle) -> Notebook {
@@ -108,7 +107,7 @@ spec fn completes(row: [Text], street: Street) -> Bool {
   street.is_built_as(row) and is_solution(row, street.puzzle.tray, street.puzzle.demands)
 }
 
-fn standing_pairs(street: Street) -> List<Pair> {
+fn built_pairs(street: Street) -> List<Pair> {
   claim every pair: Pair { result.has(pair) == stands_on(pair, street) }
 
   var found = List<Pair>()
@@ -121,7 +120,7 @@ fn standing_pairs(street: Street) -> List<Pair> {
   found
 }
 
-fn standing_river(street: Street) -> Row? {
+fn built_river(street: Street) -> Row? {
   claim every row: Row { (result == row) == completes(row, street) }
 
   street.puzzle.solutions.first_where(row => every lot, word in row { street.lots[lot] == word })

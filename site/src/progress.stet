@@ -5,7 +5,7 @@ import ./puzzle { Row, depth_of, is_solution }
 import ./river { River, depths_agree, only_a_solution_wins }
 import ./street { Street }
 
-// These are in order from worst to best.
+// A street's result. These are in order from worst to best.
 pub table Standing | label: Str {
   buried           | "still buried"
   flowing          | "flowing"
@@ -69,19 +69,25 @@ pub fn Progress.count_at_least(self, standing: Standing) -> Int {
   numbers.count(number => Int(@best(number)) >= Int(standing))
 }
 
-pub fn Progress.record(edit self, number: Number, lots: [Text?], standing: Standing) {
+// Records a street, and makes it the one that a reload comes back to.
+pub fn Progress.record_current_street(
+  edit self,
+  number: Number,
+  lots: [Text?],
+  standing: Standing,
+) {
   claim Int(@best(number)) == max(Int(standing), Int(old @best(number)))
   claim @current == number and @visits.get(number) is some(visit) and visit.lots == lots
   claim every other: Int {
     other == number or @visits.get(other) == (old @visits).get(other)
   }
 
-  @keep(number, lots, standing)
+  @record_street(number, lots, standing)
   @current = number
 }
 
 // Replaces a street's houses, and keeps the better of its two standings.
-pub fn Progress.keep(edit self, number: Int, lots: [Text?], standing: Standing) {
+pub fn Progress.record_street(edit self, number: Int, lots: [Text?], standing: Standing) {
   best = if Int(standing) > Int(@best(number)) { standing } else { @best(number) }
   @visits[number] = Visit { lots, best }
 }
@@ -140,7 +146,7 @@ pub fn merge_progress(ours: Progress, base: Progress?, saved: Progress) -> Progr
       }
     }
 
-    merged.keep(number, saved.rebuilt_since(earlier, number) else visit.lots, visit.best)
+    merged.record_street(number, saved.rebuilt_since(earlier, number) else visit.lots, visit.best)
   }
 
   merged

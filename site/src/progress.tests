@@ -10,20 +10,23 @@ test "every street is as it was published, and keeps the houses and the star tha
   [_, name, tray, cellars, houses] = line.split_text(" | ").list() else panic("it has five parts")
 
   var progress = Progress {}
-  progress.record(number, lots_of(houses), :deepest)
+  progress.record_current_street(number, lots_of(houses), :deepest)
   street = progress.street(number)
   expect levels.place(number).river == name
   expect street.puzzle.tray.join(" ") == tray
   expect street.puzzle.demands.map(demand => demand.label()).join(", ") == cellars
   expect spelled(street) == houses and River.under(street).is_complete()
 
-  progress.record(number, street.lots, Standing.of(street))
+  progress.record_current_street(number, street.lots, Standing.of(street))
   expect progress.best(number) == :deepest
 }
 
 fn played(moves: [(levels.Number, Str, Standing)]) -> Progress {
   var progress = Progress()
-  for (number, houses, standing) in moves { progress.record(number, lots_of(houses), standing) }
+  for (number, houses, standing) in moves {
+    progress.record_current_street(number, lots_of(houses), standing)
+  }
+
   progress
 }
 

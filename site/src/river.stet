@@ -7,17 +7,18 @@ import ./wall { Hidden, fits, hidden_word, length_of }
 pub type Water = dry | still | flowing
 
 // Each cellar has the word that runs through it, or none if it's dry.
-pub data River { joins: List<Hidden?> }
+pub data River { hidden_words: List<Hidden?> }
 
 pub fn River.under(street: Street) -> River {
-  claim result.joins.size == street.puzzle.demands.size
-  claim every cellar in 0..result.joins.size {
-    (result.joins[cellar] is not none) == (any hidden: Hidden { crosses(hidden, street, cellar) })
+  claim result.hidden_words.size == street.puzzle.demands.size
+  claim every cellar in 0..result.hidden_words.size {
+    (result.hidden_words[cellar] is not none)
+      == (any hidden: Hidden { crosses(hidden, street, cellar) })
   }
 
   // The longest word is credited, and of two as long, the one that starts further left.
-  claim every cellar in 0..result.joins.size {
-    if result.joins[cellar] is some(credited) {
+  claim every cellar in 0..result.hidden_words.size {
+    if result.hidden_words[cellar] is some(credited) {
       crosses(credited, street, cellar) and every other: Hidden {
         if crosses(other, street, cellar) {
           (other.word.size, other.before) <= (credited.word.size, credited.before)
@@ -26,10 +27,12 @@ pub fn River.under(street: Street) -> River {
     }
   }
 
-  River { joins: List.filled_by(street.puzzle.demands.size, cellar => join(street, cellar)) }
+  River {
+    hidden_words: List.filled_by(street.puzzle.demands.size, cellar => word_in(street, cellar)),
+  }
 }
 
-fn join(street: Street, cellar: Int) -> Hidden? {
+fn word_in(street: Street, cellar: Int) -> Hidden? {
   hidden_word(try street.lots[cellar], try street.lots[cellar + 1], street.puzzle.demands[cellar])
 }
 
@@ -41,16 +44,17 @@ spec fn crosses(hidden: Hidden, street: Street, cellar: Int) -> Bool {
 
 // The number of cellars that the spring's water gets through.
 pub fn River.reach(self) -> Int {
-  claim 0 <= result <= @joins.size and every cellar in 0..result { @joins[cellar] is not none }
-  claim result == @joins.size or @joins[result] is none
+  claim 0 <= result <= @hidden_words.size
+    and every cellar in 0..result { @hidden_words[cellar] is not none }
+  claim result == @hidden_words.size or @hidden_words[result] is none
 
-  @joins.find_where(hidden => hidden is none) else @joins.size
+  @hidden_words.find_where(hidden => hidden is none) else @hidden_words.size
 }
 
 pub fn River.is_complete(self) -> Bool {
-  claim result == (every hidden in @joins { hidden is not none })
+  claim result == (every hidden in @hidden_words { hidden is not none })
 
-  @reach() == @joins.size
+  @reach() == @hidden_words.size
 }
 
 // No player is stuck with a tray that can't be won: building any of its solutions wins.
@@ -69,7 +73,7 @@ pub proof fn only_a_solution_wins(street: Street) {
 }
 
 // The number of letters in all the hidden words.
-pub fn River.depth(self) -> Int { @joins.sum(length_of) }
+pub fn River.depth(self) -> Int { @hidden_words.sum(length_of) }
 
 // The river under a street is as deep as the search reckons that street to be.
 pub proof fn depths_agree(street: Street, row: [Text]) {
@@ -79,41 +83,41 @@ pub proof fn depths_agree(street: Street, row: [Text]) {
 
 pub fn River.in_cellar(self, cellar: Int) -> Water {
   // A cellar with a word holds water, which flows unless there's a dry one nearer the spring.
-  claim (result != :dry) == (@joins.get(cellar) is some(some(_)))
+  claim (result != :dry) == (@hidden_words.get(cellar) is some(some(_)))
   claim if result != :dry {
-    (result == :flowing) == (every earlier in 0..cellar { @joins[earlier] is not none })
+    (result == :flowing) == (every earlier in 0..cellar { @hidden_words[earlier] is not none })
   }
 
-  if not @is_joined(cellar) { :dry } else if cellar < @reach() { :flowing } else { :still }
+  if not @has_word(cellar) { :dry } else if cellar < @reach() { :flowing } else { :still }
 }
 
 pub fn River.in_basement(self, lot: Size) -> Water {
   // A join floods the two basements beside it, and nothing else floods one.
-  claim (result != :dry) == (any cellar in 0..@joins.size {
-    @joins[cellar] is not none and (lot == cellar or lot == cellar + 1)
+  claim (result != :dry) == (any cellar in 0..@hidden_words.size {
+    @hidden_words[cellar] is not none and (lot == cellar or lot == cellar + 1)
   })
 
   // The stream never jumps a dry cellar.
   claim if result == :flowing {
-    every cellar in 0..lot { @joins[cellar] is not none }
+    every cellar in 0..lot { @hidden_words[cellar] is not none }
   }
 
   claim if result == :still {
-    any cellar in 0..lot { @joins[cellar] is none }
+    any cellar in 0..lot { @hidden_words[cellar] is none }
   }
 
-  if not @is_joined(lot - 1) and not @is_joined(lot) { return :dry }
+  if not @has_word(lot - 1) and not @has_word(lot) { return :dry }
   if lot <= @reach() { :flowing } else { :still }
 }
 
-fn River.is_joined(self, cellar: Int) -> Bool {
-  0 <= cellar < @joins.size and @joins[cellar] is not none
+fn River.has_word(self, cellar: Int) -> Bool {
+  0 <= cellar < @hidden_words.size and @hidden_words[cellar] is not none
 }
 
 // Tells whether a house's letter is part of a hidden word.
 pub fn River.lights(self, lot: Int, letter: Int, letter_count: Int) -> Bool {
-  from_left = if @joins.get(lot - 1) is some(some(hidden)) { hidden.after } else { 0 }
-  from_right = if @joins.get(lot) is some(some(hidden)) { hidden.before } else { 0 }
+  from_left = if @hidden_words.get(lot - 1) is some(some(hidden)) { hidden.after } else { 0 }
+  from_right = if @hidden_words.get(lot) is some(some(hidden)) { hidden.before } else { 0 }
   letter < from_left or letter >= letter_count - from_right
 }
 
@@ -128,7 +132,7 @@ pub proof fn hidden_letters_are_lit(street: Street, lot: Int, house: Str, letter
 
 // Whether a cellar's word covers a place in its two houses, when they're written with no gap.
 spec fn covers(street: Street, cellar: Int, place: Int) -> Bool {
-  some(some(hidden)) = River.under(street).joins.get(cellar) else return false
+  some(some(hidden)) = River.under(street).hidden_words.get(cellar) else return false
   left = street.lots[cellar] else return false
   right = street.lots[cellar + 1] else return false
   start = left.size - hidden.before

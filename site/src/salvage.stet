@@ -34,7 +34,7 @@ fn salvage(text: Str) -> Progress? {
     visit = read_part<Object>(pair.get(1)) else Map()
     var lots = items(visit.get("lots")).map(house => read_part<Text>(house))
     if lots.is_empty() and progress.visits.get(number) is some(earlier) { lots = earlier.lots }
-    progress.keep(number, lots, read_part<Standing>(visit.get("best")) else :buried)
+    progress.record_street(number, lots, read_part<Standing>(visit.get("best")) else :buried)
   }
 
   progress

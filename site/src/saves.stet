@@ -50,6 +50,6 @@ pub helper saves(on.outside_change) {
   pub fn note(number: Number, street: Street) { @notes_save.change(it => it.note(number, street)) }
 
   pub fn record(number: Number, street: Street, standing: Standing) {
-    @progress_save.change(it => it.record(number, street.lots, standing))
+    @progress_save.change(it => it.record_current_street(number, street.lots, standing))
   }
 }

@@ -191,13 +191,13 @@ test "after random play in two tabs, the notebook has just what was seen standin
       else => tab.press_in(css(".tile:nth-child({dice.between(1, 5)})"), "enter")
     }
 
-    standing = houses(tab)
-    words = standing.words().list()
+    built = houses(tab)
+    words = built.words().list()
     for at in 1..words.size {
       if words[at - 1] != "-" and words[at] != "-" { seen_pairs.add("{words[at - 1]} {words[at]}") }
     }
 
-    if tab.count(css(".ending")) == 1 { seen_rivers.add(standing) }
+    if tab.count(css(".ending")) == 1 { seen_rivers.add(built) }
   }
 
   expect seen_pairs.size > 3 and not seen_rivers.is_empty()

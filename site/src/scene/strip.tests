@@ -56,7 +56,7 @@ test "the street with the most letters fits a small phone" {
   number = List.filled_by(levels.count, at => at + 1).max_by(it => longest_houses(it).join("").size)
     else panic("there are streets")
   var save = Progress()
-  save.record(number, longest_houses(number).map(word => some(word)), :buried)
+  save.record_current_street(number, longest_houses(number).map(word => some(word)), :buried)
   tab = open_blank_tab()
   tab.store(:local, "progress", json.encode(save))
   tab.resize(320, 640)

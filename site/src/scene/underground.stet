@@ -25,11 +25,11 @@ pub view Underground(plan: Plan, river: River, demands: [Demand], hint: Hint?) {
     <g transform="translate({plan.edges[cellar + 1]} 0)" style.--order={2 * cellar + 1}>
       <Cellar
         demand={demand}
-        hidden={river.joins[cellar]}
+        hidden={river.hidden_words[cellar]}
         water={river.in_cellar(cellar)}
         whisper={if hint?.cellar == cellar { hint?.hidden } else { none }}
       />
-      if river.joins[cellar] is some(hidden) { <Underline hidden={hidden} cellar={cellar}/> }
+      if river.hidden_words[cellar] is some(hidden) { <Underline hidden={hidden} cellar={cellar}/> }
     </g>
   }
 }

@@ -1,11 +1,12 @@
-// The list of all the streets. None is locked, so a hard one never blocks the rest.
+// The sheet that Rivers opens, which lists all the streets. None is locked, so a hard one never
+// blocks the rest.
 import icons { Icon }
 import ./charts
 import ./game
 import ./levels { Number }
 import ./sheet { Sheet }
 
-pub view Atlas(on.close) {
+pub view RiversSheet(on.close) {
   live freed = game.progress.count_at_least(:flowing)
   live deepest = game.progress.count_at_least(:deepest)
 
