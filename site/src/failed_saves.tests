@@ -116,9 +116,8 @@ test "notes that couldn't be saved are kept, and saved once there's room" {
   expect read_notebook(tab, part: ".leaf li") == [extra_ink, extra_wolf]
 }
 
-// The last test plays in three tabs while the storage fills and empties, beside this plain model.
-
-// The houses of some streets, and lines such as "1 star" or "2 pair MODEL TACO" for what's earned.
+// A plain model of what's saved, for the test below. It has the houses of some streets, and lines
+// such as "1 star" or "2 pair MODEL TACO" for what's earned.
 data Work { houses: Map<Int, Text> = Map(), earned: Set<Text> = Set() }
 
 data Player { tab: BrowserTab, street: Number = 1, unsaved: Work = Work {} }
@@ -159,6 +158,7 @@ fn in_storage(tab: BrowserTab) -> (List<Text>, List<Text>) {
   ([spelled(save.street(1)).upper_ascii(), spelled(save.street(2)).upper_ascii()], earned.sorted())
 }
 
+// Three tabs play while the storage fills and empties.
 test "a move with room saves all that its tab has earned, and keeps what other tabs saved" {
   set_time_limit(240s)
   var dice = random.new(u64(each(1..=3)))
