@@ -182,13 +182,13 @@ lists and reading a damaged save.
 
 ### Proved for all words, trays and streets
 
-- **Words and water.** Rules 1 to 4 of that section hold. A cellar is dry only if no known word
-  suits it, and a letter is lit just when a credited word covers it.
+- **Words and water.** Rules 1 to 4 of that section hold, for the words in the lists. A cellar is dry
+  only if none of those suits it, and a letter is lit just when a credited word covers it.
 - **Moves.** A street holds only words of its tray. Building a word changes only the lot that it goes
   to and the one that it came from. Taking a house down empties its lot, and changes no other.
 - **Choosing a word** in the tray builds it on the hint's lot, if there's a hint. Otherwise it comes
-  down if it's built, and if not, goes on the next empty lot toward the harbor, or else from the
-  spring. The lot that it leaves is empty, and no other house moves.
+  down if it's built, and if not, goes on the next empty lot, if any, looking toward the harbor and
+  then from the spring. The lot that it leaves is empty, and no other house moves.
 - **The search** finds just the complete streets of a tray, and just those win. A new street has only
   the house that rule 6 of Words and water gives.
 - **Stars.** A complete street earns the star just when its tray has no deeper one, by today's words.
@@ -217,8 +217,8 @@ lists and reading a damaged save.
 - **Laying out a street** never asks whether a word is known or watery.
 
 The proofs say that an answer is right, and mostly not that there will be one. Only finding a hidden
-word and finding a hint are proved never to stop with an error. A tray is checked as it's opened,
-and one with a cellar and a complete street is proved to pass.
+word and finding a hint are proved never to stop with an error. A tray is refused as it's opened
+unless it has a complete street, and one that has a cellar and such a street is proved to pass.
 
 ### Only tested
 
